@@ -1,0 +1,85 @@
+// What a traveler can see from a place on the map, and what tells two places apart.
+import ./geometry { Point, is_left_of }
+import ./landmark { Landmark }
+
+pub data Pair { left: Landmark, right: Landmark }
+
+// A fence is low and full of gaps, so the only thing that it can hide is another fence.
+fn can_hide(eye: Point, front: Landmark, back: Landmark) -> Bool {
+  (front.kind.family != :fence or back.kind.family == :fence)
+    and eye.squared_distance_to(front.middle) < eye.squared_distance_to(back.middle)
+}
+
+// Whether there's daylight between the two, with all of `a` to the left of all of `b`.
+pub fn is_wholly_left_of(eye: Point, a: Landmark, b: Landmark) -> Bool {
+  a.corners.all(p => b.corners.all(q => is_left_of(eye, p, q)))
+}
+
+// Whether nothing stands in front of any part of the landmark. Heights are left out, so a tower
+// that rises behind a barn isn't in full view.
+pub fn is_in_full_view(landmarks: [Landmark], eye: Point, landmark: Landmark) -> Bool {
+  landmarks.all(other => {
+    not can_hide(eye, other, landmark)
+      or is_wholly_left_of(eye, other, landmark)
+      or is_wholly_left_of(eye, landmark, other)
+  })
+}
+
+// Whether something stands on the sight line to the landmark's middle.
+pub fn is_hidden(landmarks: [Landmark], eye: Point, landmark: Landmark) -> Bool {
+  landmarks.any(other => {
+    can_hide(eye, other, landmark)
+      and not other.corners.all(corner => is_left_of(eye, corner, landmark.middle))
+      and not other.corners.all(corner => is_left_of(eye, landmark.middle, corner))
+  })
+}
+
+// Returns the landmarks that aren't hidden, from left to right.
+pub fn visible_order(landmarks: [Landmark], eye: Point) -> List<Landmark> {
+  var visible = landmarks.filter(landmark => not is_hidden(landmarks, eye, landmark))
+  visible.sort_with((a, b) => is_left_of(eye, a.middle, b.middle))
+  visible
+}
+
+// Counts the pairs of landmarks, hidden or not, that run left to right from `here` but not from
+// `there`.
+pub fn swap_count(landmarks: [Landmark], here: Point, there: Point) -> Int {
+  landmarks.sum(a => {
+    landmarks.count(b => {
+      is_left_of(here, a.middle, b.middle) and not is_left_of(there, a.middle, b.middle)
+    })
+  })
+}
+
+// Whether nobody could miss that `left` is to the left of `right`.
+pub fn is_plain(landmarks: [Landmark], eye: Point, left: Landmark, right: Landmark) -> Bool {
+  is_left_of(eye, left.middle, right.middle)
+    and is_wholly_left_of(eye, left, right)
+    and is_in_full_view(landmarks, eye, left)
+    and is_in_full_view(landmarks, eye, right)
+}
+
+// A clue is a pair that's plainly in one order from `here`, and plainly in the other from `there`.
+pub fn is_clue(landmarks: [Landmark], here: Point, there: Point, pair: Pair) -> Bool {
+  is_plain(landmarks, here, pair.left, pair.right)
+    and is_plain(landmarks, there, pair.right, pair.left)
+}
+
+pub fn clues(landmarks: [Landmark], here: Point, there: Point) -> List<Pair> {
+  claim every pair in result { landmarks.has(pair.left) and landmarks.has(pair.right) }
+  claim every pair in result { is_clue(landmarks, here, there, pair) }
+
+  var found = List<Pair>()
+  for left in landmarks {
+    for right in landmarks {
+      // This cheap test rules out most pairs, before they're copied.
+      if not is_left_of(here, left.middle, right.middle) { continue }
+      if not is_left_of(there, right.middle, left.middle) { continue }
+
+      pair = Pair { left, right }
+      if is_clue(landmarks, here, there, pair) { found.push(pair) }
+    }
+  }
+
+  found
+}

@@ -1,0 +1,53 @@
+import ./landmark { Kind }
+
+fn meters(x: Int, y: Int) -> Point { Point { x: x * 100, y: y * 100 } }
+fn at(kind: Kind, x: Int, y: Int) -> Landmark { Landmark(kind, meters(x, y), 0.0) }
+
+fn seen(landmarks: [Landmark], eye: Point) -> List<Kind> {
+  visible_order(landmarks, eye).map(landmark => landmark.kind)
+}
+
+fn clue_kinds(landmarks: [Landmark], here: Point, there: Point) -> List<(Kind, Kind)> {
+  clues(landmarks, here, there).map(pair => (pair.left.kind, pair.right.kind))
+}
+
+const south = meters(0, -80)
+const north = meters(0, 80)
+
+test "the order is reversed from the far side" {
+  row = [at(:red_barn, 0, 0), at(:round_tower, 30, 0), at(:rail_fence, -30, 0)]
+  expect seen(row, south) == [:rail_fence, :red_barn, :round_tower]
+  expect seen(row, north) == [:round_tower, :red_barn, :rail_fence]
+  expect swap_count(row, south, north) == 3 and swap_count(row, south, south) == 0
+  expect clues(row, south, north).size == 3 and clues(row, south, south).is_empty()
+}
+
+test "a building hides what's behind it, and a fence hides only a fence" {
+  expect seen([at(:red_barn, 0, -20), at(:clock_tower, 1, 20)], south) == [:red_barn]
+  expect seen([at(:red_barn, 0, -20), at(:clock_tower, 1, 20)], north) == [:clock_tower]
+  expect seen([at(:rail_fence, 0, -20), at(:red_barn, 1, 20)], south) == [:rail_fence, :red_barn]
+  expect seen([at(:rail_fence, 0, -20), at(:red_barn, 1, 20)], north) == [:red_barn]
+  expect seen([at(:rail_fence, 0, -20), at(:picket_fence, 1, 20)], south) == [:rail_fence]
+}
+
+test "a landmark that's hidden from either place is no clue" {
+  towers = [at(:church_tower, -20, 0), at(:clock_tower, 20, 0)]
+  expect clue_kinds(towers, south, north) == [(:church_tower, :clock_tower)]
+
+  blocked = [towers[0], towers[1], at(:red_barn, 10, -40)]
+  expect clue_kinds(blocked, south, north) == [(:church_tower, :red_barn)]
+  expect clue_kinds(blocked, north, south) == [(:red_barn, :church_tower)]
+}
+
+test "a landmark with only its edge hidden is visible, but is no clue" {
+  clipped = [at(:church_tower, -20, 0), at(:clock_tower, 20, 0), at(:red_barn, 4, -40)]
+  expect seen(clipped, south) == [:church_tower, :red_barn, :clock_tower]
+  expect clue_kinds(clipped, south, north) == [(:church_tower, :red_barn)]
+}
+
+test "two landmarks that overlap are no clue, though neither is hidden" {
+  overlapping = [at(:rail_fence, 0, -20), at(:red_barn, 3, 20)]
+  expect swap_count(overlapping, south, meters(80, 80)) == 0
+  expect swap_count(overlapping, south, meters(-80, 0)) == 1
+  expect clues(overlapping, south, meters(-80, 0)).is_empty()
+}
