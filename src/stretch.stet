@@ -1,0 +1,51 @@
+// Divides the road into stretches, along each of which the landmarks keep one left-to-right order.
+import ./geometry { Point, angle_between, origin }
+import ./landmark { Landmark }
+import ./sight
+import ./village { Village }
+
+// A spot is this close to the middle of the village, in centimeters, so that it's on the map.
+const spot_radius = 9200
+
+// In a picture, the middles of two visible landmarks are at least this many degrees apart.
+const least_gap_degrees = 2.0
+
+pub data Stretch { points: List<Point> } where points.size > 0
+
+// Returns the stretches in their order along the road.
+pub fn find_all(village: Village) -> List<Stretch> {
+  var stretches = List<Stretch>(), start = 0
+  for end in 1..=village.road.size {
+    if end < village.road.size
+        and has_same_order(village.landmarks, village.road[start], village.road[end]) {
+      continue
+    }
+
+    stretches.push(Stretch { points: village.road[start..end] })
+    start = end
+  }
+
+  stretches
+}
+
+fn has_same_order(landmarks: [Landmark], here: Point, there: Point) -> Bool {
+  sight.swap_count(landmarks, here, there) == 0 and sight.swap_count(landmarks, there, here) == 0
+}
+
+// Returns the point where the landmarks are best spread out, or none if the view there would still
+// be hard to read.
+pub fn Stretch.best_spot(self, landmarks: [Landmark]) -> Point? {
+  on_map = @points.filter(point => point.is_within(spot_radius, origin))
+  best = try on_map.max_by(point => narrowest_gap(landmarks, point))
+  gap = narrowest_gap(sight.visible_order(landmarks, best), best)
+  if gap >= least_gap_degrees.to_radians() { best } else { none }
+}
+
+fn narrowest_gap(landmarks: [Landmark], eye: Point) -> F64 {
+  var bearings = landmarks.map(landmark => angle_between(eye, origin, landmark.middle))
+  bearings.sort_by(bearing => bearing)
+
+  var narrowest = F64.infinity()
+  for i in 1..bearings.size { narrowest = min(narrowest, bearings[i] - bearings[i - 1]) }
+  narrowest
+}
