@@ -1,0 +1,56 @@
+import ./landmark { Kind }
+
+fn meters(x: Int, y: Int) -> Point { Point { x: x * 100, y: y * 100 } }
+fn at(kind: Kind, x: Int, y: Int) -> Landmark { Landmark(kind, meters(x, y), 0.0) }
+
+// The towers swap as you cross x = 0. The barn is on the right from anywhere in the south.
+const triangle: List<Landmark> = [
+  at(:church_tower, 0, 20),
+  at(:clock_tower, 0, -20),
+  at(:red_barn, 40, 0),
+]
+
+const south_west = meters(-30, -80)
+const south_east = meters(30, -80)
+const north_east = meters(30, 80)
+
+fn is_accepted(landmarks: [Landmark], level: Level, spots: [Point], answers: [Size]) -> Bool {
+  Puzzle.of(Village { landmarks, road: spots }, level, spots, answers) is not none
+}
+
+test "one swap makes a hard puzzle, and three make an easy one" {
+  expect is_accepted(triangle, :hard, [south_west, south_east], [1, 0])
+  expect not is_accepted(triangle, each(Level.easy, Level.medium), [south_west, south_east], [1, 0])
+  expect is_accepted(triangle, :easy, [south_west, north_east], [1, 0])
+  expect not is_accepted(triangle, :hard, [south_west, north_east], [1, 0])
+}
+
+test "two spots with the same order are refused" {
+  level = each(Level.all)
+  expect not is_accepted(triangle, level, [south_west, meters(-35, -80)], [1, 0])
+  expect not is_accepted(triangle, level, [south_west, south_west], [1, 0])
+}
+
+test "a swap that needs a partly hidden landmark is refused" {
+  clipped = [triangle[0], triangle[1], at(:red_barn, -25, -30)]
+  expect sight.swap_count(clipped, meters(-36, -80), south_east) == 1
+  expect not sight.is_in_full_view(clipped, meters(-36, -80), clipped[0])
+  expect not Level.hard.tells_apart(clipped, meters(-36, -80), south_east)
+}
+
+test "views aren't twins if a landmark is hidden in one of them" {
+  expect are_twins(triangle, south_west, south_east)
+
+  with_fence = triangle + [at(:rail_fence, 59, 20)]
+  expect sight.swap_count(with_fence, south_west, south_east) == 1
+  expect sight.is_hidden(with_fence, south_west, with_fence[3])
+  expect not are_twins(with_fence, south_west, south_east)
+}
+
+test "each spot has to have one view" {
+  spots = [south_west, south_east]
+  expect not is_accepted(triangle, :hard, spots, [0, 0])
+  expect not is_accepted(triangle, :hard, spots, [0, 2])
+  expect not is_accepted(triangle, :hard, spots, [0, 1, 0])
+  expect not is_accepted(triangle, :hard, spots, [0])
+}
