@@ -1,0 +1,57 @@
+import ./landmark { Kind }
+import ./sight
+
+// Six spots can take a second to find, so the generated tests ask for fewer.
+type FewSpots = Int where 3 <= it <= 4
+
+fn seen_from(made: Puzzle, spot: Point) -> List<Kind> {
+  sight.visible_order(made.village.landmarks, spot).map(landmark => landmark.kind)
+}
+
+fn with_neighbors_swapped(order: [Kind], at: Int) -> List<Kind> {
+  order[..at] + [order[at + 1], order[at]] + order[at + 2..]
+}
+
+fn expect_good_puzzle(seed: Int, level: Level, count: SpotCount) {
+  made = make(seed, level, count)
+  expect made.spots.size == count and not made.answers.is_sorted()
+
+  stretches = stretch.find_all(made.village)
+  positions = made.spots.filter_map(spot => stretches.find_where(each => each.points.has(spot)))
+  expect positions.is_sorted() and Set.of(positions).size == count
+
+  views = made.spots.map(spot => seen_from(made, spot))
+  for i, view in views {
+    expect made.spots.count(other => other.is_within(1200, made.spots[i])) == 1
+
+    // No other view has the same order for the landmarks that the two share.
+    expect views.count(other => other.filter(k => view.has(k)) == view.filter(k => other.has(k)))
+      == 1
+
+    if level == :hard {
+      swaps = List.filled_by(view.size - 1, at => with_neighbors_swapped(view, at))
+      expect swaps.any(swapped => views.has(swapped))
+    }
+  }
+}
+
+test "any seed gives a good puzzle" (seed: Int, level: Level, count: FewSpots) {
+  set_time_limit(120s)
+  expect_good_puzzle(seed, level, count)
+}
+
+test "so do the largest sheets" {
+  set_time_limit(120s)
+  expect_good_puzzle(each(1, 2), each(Level.all), each(5, 6))
+}
+
+test "a seed repeats its puzzle, and another seed doesn't" {
+  expect make(7, :medium, 4) == make(7, :medium, 4)
+  expect make(7, :medium, 4).spots != make(8, :medium, 4).spots
+}
+
+test "every shuffle can come up, but for the one that changes nothing" {
+  var rng = random.new(1), shuffles = Set<List<Size>>()
+  for _ in 0..100 { shuffles.add(shuffled_answers(edit rng, 3)) }
+  expect shuffles.size == 5 and not shuffles.has([0, 1, 2])
+}
