@@ -1,23 +1,29 @@
 // The page that the pupils get.
 import markup
 import vectors { vec2 }
+import ./camera { Camera }
+import ./geometry { Point }
+import ./landmark { Landmark }
 import ./map { Chart }
 import ./puzzle { Puzzle }
 import ./svg { Font, Paint }
 
 const margin = 12.0
+const map_top = 31.0
+const map_size = 124.0
 
 pub fn draw(puzzle: Puzzle, seed: Int) -> Text {
   title = "Where was I standing?"
   svg.page(title, [
     svg.text(vec2(margin, 17.0), title, Font { size: 7.5, is_bold: true }),
     draw_map(puzzle),
+    legend(puzzle.village.landmarks),
     footer(puzzle, seed),
   ])
 }
 
 fn draw_map(puzzle: Puzzle) -> Html {
-  chart = Chart { size: 124.0 }
+  chart = Chart { size: map_size }
   landmarks = puzzle.village.landmarks
 
   var parts: List<Html> = [chart.ground(puzzle.village)]
@@ -29,7 +35,37 @@ fn draw_map(puzzle: Puzzle) -> Html {
 
   parts.push(chart.north_arrow(vec2(chart.size - 8.0, 8.0), 5.0))
   parts.push(chart.scale_bar(vec2(3.0, chart.size - 4.0)))
-  svg.frame("map", vec2(margin, 31.0), vec2(chart.size, chart.size), parts)
+  svg.frame("map", vec2(margin, map_top), vec2(chart.size, chart.size), parts)
+}
+
+// Shows each landmark from above and from the road.
+fn legend(landmarks: [Landmark]) -> Html {
+  heading = Font { size: 2.5, anchor: :middle, color: svg.faint_ink }
+  var parts: List<Html> = [
+    svg.text(vec2(9.0, 5.0), "on the map", heading),
+    svg.text(vec2(25.0, 5.0), "in a view", heading),
+  ]
+
+  row_height = (map_size - 8.0) / F64(landmarks.size)
+  chart = Chart { size: map_size * 1.4 }
+  for row, landmark in landmarks {
+    y = 7.0 + row_height * (F64(row) + 0.5)
+    plan = chart.symbol(Landmark(landmark.kind, geometry.origin, 0.0))
+    parts.push(svg.moved(vec2(9.0, y) - chart.place(geometry.origin), plan))
+
+    drop = if landmark.kind.family == :tower { 2.8 } else { -1.5 }
+    camera = Camera {
+      eye: Point { x: 0, y: -3000 },
+      forward: vec2(0.0, 1.0),
+      focal_length: if landmark.kind.family == :tower { 26.0 } else { 35.0 },
+      middle: vec2(25.0, y + drop),
+    }
+
+    parts.push(camera.draw(Landmark(landmark.kind, geometry.origin, 0.6)))
+    parts.push(svg.text(vec2(35.0, y + 1.0), landmark.kind.title, Font { size: 3.1 }))
+  }
+
+  svg.frame("legend", vec2(margin + map_size + 4.0, map_top), vec2(58.0, map_size), parts)
 }
 
 // Gives the options that make this puzzle again.

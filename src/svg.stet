@@ -90,6 +90,10 @@ pub fn badge(middle: Xy, radius: F64, label: Str, paint: Paint, color: Color) ->
 // `name` says what the parts show, for anyone who edits or checks the file.
 pub fn group(name: Str, parts: [Html]) -> Html { "<g class=\"{name}\">\n{Html.join(parts)}</g>\n" }
 
+pub fn moved(by: Xy, part: Html) -> Html {
+  "<g transform=\"translate({number(by.x)} {number(by.y)})\">\n{part}</g>\n"
+}
+
 // Draws the parts with (0, 0) at `corner`, and cuts off what's outside the frame's border.
 pub fn frame(name: Str, corner: Xy, size: Xy, parts: [Html]) -> Html {
   border = rectangle(Xy.zero(), size, Paint { stroke: ink, width: 0.6 })
