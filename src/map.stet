@@ -6,7 +6,7 @@ import ./geometry { Point }
 import ./landmark { Landmark }
 import ./palette
 import ./svg { Font, Paint, Xy }
-import ./village { Village }
+import ./village { Village, road_width }
 
 // A map is this many centimeters across.
 const ground_width = 20_400.0
@@ -26,8 +26,8 @@ pub fn Chart.ground(self, village: Village) -> Html {
   road = village.road.map(point => @place(point))
   Html.join([
     svg.rectangle(Xy.zero(), vec2(@size, @size), Paint { fill: palette.grass }),
-    svg.line(road, Paint { stroke: palette.road_edge, width: @scaled(520.0) + 0.4 }),
-    svg.line(road, Paint { stroke: palette.road, width: @scaled(520.0) }),
+    svg.line(road, Paint { stroke: palette.road_edge, width: @scaled(road_width) + 0.4 }),
+    svg.line(road, Paint { stroke: palette.road, width: @scaled(road_width) }),
   ])
 }
 

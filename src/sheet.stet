@@ -5,19 +5,32 @@ import ./camera { Camera }
 import ./geometry { Point }
 import ./landmark { Landmark }
 import ./map { Chart }
-import ./puzzle { Puzzle }
+import ./picture
+import ./puzzle { Level, Puzzle }
 import ./svg { Font, Paint }
 
 const margin = 12.0
 const map_top = 31.0
 const map_size = 124.0
 
+const task = "I stopped at each lettered spot on the road, and drew the village. Write each spot's letter beside its view."
+
+table hint(level: Level) -> Str {
+  :easy or :medium => "Go by the order of the landmarks, from left to right. One may be hidden, but you can do without it."
+  :hard            => "Go by the order of the landmarks, from left to right. Look closely: some views differ by just one swapped pair."
+}
+
 pub fn draw(puzzle: Puzzle, seed: Int) -> Text {
   title = "Where was I standing?"
   svg.page(title, [
     svg.text(vec2(margin, 17.0), title, Font { size: 7.5, is_bold: true }),
+    svg.text(vec2(138.0, 16.5), "Name", Font { size: 3.1 }),
+    svg.line([vec2(148.0, 17.0), vec2(198.0, 17.0)], Paint { stroke: svg.faint_ink }),
+    svg.text(vec2(margin, 23.2), task, Font { size: 3.2 }),
+    svg.text(vec2(margin, 27.6), hint(puzzle.level), Font { size: 3.2 }),
     draw_map(puzzle),
     legend(puzzle.village.landmarks),
+    views(puzzle),
     footer(puzzle, seed),
   ])
 }
@@ -66,6 +79,28 @@ fn legend(landmarks: [Landmark]) -> Html {
   }
 
   svg.frame("legend", vec2(margin + map_size + 4.0, map_top), vec2(58.0, map_size), parts)
+}
+
+// Lays the views out two to a row, each with a box for its answer.
+fn views(puzzle: Puzzle) -> Html {
+  size = vec2(91.0, if puzzle.spots.size > 4 { 36.0 } else { 50.0 })
+  cameras = picture.cameras(puzzle, size)
+
+  var parts = List<Html>()
+  for view, spot in puzzle.answers {
+    corner = vec2(margin + 95.0 * F64(view % 2), 163.0 + (size.y + 8.0) * F64(view / 2))
+    parts.extend([
+      svg.text(corner + vec2(0.0, -1.8), "View {view + 1}", Font { size: 3.6, is_bold: true }),
+      svg.text(corner + vec2(80.0, -1.8), "I was at", Font { size: 3.1, anchor: :end }),
+      svg.rectangle(corner + vec2(82.0, -6.2), vec2(8.85, 6.3), Paint {
+        stroke: svg.ink,
+        width: 0.3,
+      }),
+      svg.frame("view", corner, size, [picture.draw(puzzle.village, cameras[spot], size)]),
+    ])
+  }
+
+  Html.join(parts)
 }
 
 // Gives the options that make this puzzle again.

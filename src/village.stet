@@ -9,6 +9,7 @@ import ./landmark { Family, Kind, Landmark }
 const village_radius = 4200.0
 const landmark_spacing = 2000
 const road_radius = 8300.0
+pub const road_width = 520.0
 
 // The road has a point for each degree. Past the end of its bend, it swings away off the map.
 const bend_degrees = 140

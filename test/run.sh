@@ -5,5 +5,6 @@ set -eu
 for level in easy medium hard; do
   "$PROGRAM" --seed 1 --level $level --spots 6 --sheet sheet.svg
   test "$(grep -c 'class="spot"' sheet.svg)" = 6
+  test "$(grep -c 'class="view"' sheet.svg)" = 6
   "$PROGRAM" --seed 1 --level $level --spots 6 | cmp - sheet.svg
 done
