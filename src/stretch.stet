@@ -10,6 +10,9 @@ const spot_radius = 9200
 // In a picture, the middles of two visible landmarks are at least this many degrees apart.
 const least_gap_degrees = 2.0
 
+// With more hidden, a picture is a jumble.
+const most_hidden = 1
+
 pub data Stretch { points: List<Point> } where points.size > 0
 
 // Returns the stretches in their order along the road.
@@ -37,8 +40,10 @@ fn has_same_order(landmarks: [Landmark], here: Point, there: Point) -> Bool {
 pub fn Stretch.best_spot(self, landmarks: [Landmark]) -> Point? {
   on_map = @points.filter(point => point.is_within(spot_radius, origin))
   best = try on_map.max_by(point => narrowest_gap(landmarks, point))
-  gap = narrowest_gap(sight.visible_order(landmarks, best), best)
-  if gap >= least_gap_degrees.to_radians() { best } else { none }
+  visible = sight.visible_order(landmarks, best)
+  if landmarks.size - visible.size > most_hidden { return none }
+  if narrowest_gap(visible, best) < least_gap_degrees.to_radians() { return none }
+  best
 }
 
 fn narrowest_gap(landmarks: [Landmark], eye: Point) -> F64 {

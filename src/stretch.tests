@@ -49,3 +49,9 @@ test "a stretch has no spot if two visible landmarks are nearly in line all alon
   landmarks = [towers[0], Landmark(:rail_fence, Point { x: 0, y: -2000 }, 0.0)]
   expect Stretch { points: road_at([100, 200]) }.best_spot(landmarks) is none
 }
+
+test "a spot may have one landmark hidden, but not two" {
+  in_line = Stretch { points: road_at([10]) }
+  expect in_line.best_spot(towers) == Point { x: 10, y: -8000 }
+  expect in_line.best_spot(towers + [Landmark(:red_barn, Point { x: 0, y: 4000 }, 0.0)]) is none
+}
