@@ -5,6 +5,7 @@ import vectors { vec2 }
 import ./geometry { Point }
 import ./landmark { Landmark }
 import ./palette
+import ./scenery { Tree }
 import ./svg { Font, Paint, Xy }
 import ./village { Village, road_width }
 
@@ -29,6 +30,11 @@ pub fn Chart.ground(self, village: Village) -> Html {
     svg.line(road, Paint { stroke: palette.road_edge, width: @scaled(road_width) + 0.4 }),
     svg.line(road, Paint { stroke: palette.road, width: @scaled(road_width) }),
   ])
+}
+
+pub fn Chart.tree(self, tree: Tree) -> Html {
+  paint = Paint { fill: palette.leaves(tree.tint), stroke: palette.grass }
+  svg.circle(@place(tree.place), @scaled(tree.radius), paint)
 }
 
 // Draws the landmark's outline, with marks that tell it from the others without color.
@@ -137,7 +143,12 @@ pub fn Chart.scale_bar(self, start: Xy) -> Html {
   })
 
   parts.push(svg.text(start + vec2(ten_meters.x * 3.0 + 1.2, 1.4), "30 m", Font { size: 2.6 }))
-  Html.join(parts)
+  plate = svg.rectangle(start - vec2(1.5, 1.8), vec2(ten_meters.x * 3.0 + 10.0, 4.6), Paint {
+    fill: svg.white,
+    stroke: svg.faint_ink,
+  })
+
+  Html.join([plate] + parts)
 }
 
 test "north is up and east is right, until the map is turned" {

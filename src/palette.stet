@@ -7,6 +7,9 @@ pub const grass = hex("#e3eecb")
 pub const road = hex("#f6e7c3")
 pub const road_edge = hex("#b39b6b")
 
+// Trees are pale, so that the landmarks stand out from them.
+pub fn leaves(tint: F64) -> Color { svg.mix(hex("#a5c796"), hex("#c4dba6"), tint) }
+
 // This is a building's roof, or the ground inside a fence.
 pub table color_of(kind: Kind) -> Color {
   :church_tower  => hex("#3f66a8")

@@ -7,6 +7,7 @@ import ./landmark { Landmark }
 import ./model { Xyz }
 import ./palette
 import ./puzzle { Puzzle }
+import ./scenery { Scenery, Tree }
 import ./svg { Paint, Xy, hex }
 import ./village { Village, road_width }
 
@@ -14,6 +15,9 @@ import ./village { Village, road_width }
 // edge a landmark may reach.
 const horizon = 0.66
 const reach = 0.94
+
+// Ground that's fewer meters ahead than this is out of the picture.
+const nearest_depth = 10.0
 
 // Returns a camera for each spot. They have one lens, the longest that leaves no landmark cut off,
 // so that sizes can be compared from view to view.
@@ -49,22 +53,56 @@ fn facing(landmarks: [Landmark], eye: Point) -> Xy {
   vec2(angle.cos(), angle.sin())
 }
 
-pub fn draw(village: Village, camera: Camera, size: Xy) -> Html {
+pub fn draw(village: Village, scenery: Scenery, camera: Camera, size: Xy) -> Html {
   ground = vec2(0.0, camera.middle.y)
   far_to_near = village.landmarks.sorted_by(each => -camera.eye.squared_distance_to(each.middle))
   Html.join([
     svg.rectangle(Xy.zero(), size, Paint { fill: hex("#e4f1fa") }),
+    draw_hills(scenery, 0, camera, Paint { fill: hex("#d0e2e6") }),
+    draw_hills(scenery, 1, camera, Paint { fill: hex("#cfe2c8") }),
     svg.rectangle(ground, size - ground, Paint { fill: palette.grass }),
+    draw_trees(scenery.trees, camera),
     draw_road(village.road, camera),
     Html.join(far_to_near.map(each => camera.draw(each))),
   ])
+}
+
+fn draw_hills(scenery: Scenery, range: Int, camera: Camera, paint: Paint) -> Html {
+  ahead = camera.forward.y.atan2(camera.forward.x)
+  var outline: List<Xy> = [vec2(0.0, camera.middle.y)]
+  for step in -20..=20 {
+    across = camera.middle.x * F64(step) / 20.0
+    slope = scenery.skyline(range, ahead - across.atan2(camera.focal_length))
+    outline.push(camera.middle + vec2(across, -slope * across.hypot(camera.focal_length)))
+  }
+
+  outline.push(vec2(2.0 * camera.middle.x, camera.middle.y))
+  svg.polygon(outline, paint)
+}
+
+fn draw_trees(trees: [Tree], camera: Camera) -> Html {
+  var parts = List<Html>()
+  for tree in trees.sorted_by(each => -camera.eye.squared_distance_to(each.place)) {
+    foot = model.above(tree.place, 0.0)
+    if camera.depth(foot) < nearest_depth { continue }
+
+    crown = camera.project(model.above(tree.place, 1.2 + tree.radius / 100.0))
+    radius = tree.radius / 100.0 * camera.focal_length / camera.depth(foot)
+    if (crown.x - camera.middle.x).abs() > camera.middle.x + radius { continue }
+
+    trunk = Paint { stroke: hex("#b5b493"), width: radius / 4.0 }
+    parts.push(svg.line([camera.project(foot), crown], trunk))
+    parts.push(svg.circle(crown, radius, Paint { fill: palette.leaves(tree.tint) }))
+  }
+
+  Html.join(parts)
 }
 
 // Draws the parts of the road that are ahead of the camera.
 fn draw_road(road: [Point], camera: Camera) -> Html {
   middles = road.map(point => model.above(point, 0.0))
   var parts = List<Html>()
-  for run in middles.split_where(point => camera.depth(point) < 10.0) {
+  for run in middles.split_where(point => camera.depth(point) < nearest_depth) {
     var left = List<Xy>(), right = List<Xy>()
     for i in 1..run.size {
       side = verge(run[i - 1], run[i])

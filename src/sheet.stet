@@ -7,6 +7,7 @@ import ./landmark { Landmark }
 import ./map { Chart }
 import ./picture
 import ./puzzle { Level, Puzzle }
+import ./scenery { Scenery }
 import ./svg { Font, Paint }
 
 const margin = 12.0
@@ -21,6 +22,7 @@ table hint(level: Level) -> Str {
 }
 
 pub fn draw(puzzle: Puzzle, seed: Int) -> Text {
+  scenery = Scenery(puzzle.village, seed)
   title = "Where was I standing?"
   svg.page(title, [
     svg.text(vec2(margin, 17.0), title, Font { size: 7.5, is_bold: true }),
@@ -28,26 +30,38 @@ pub fn draw(puzzle: Puzzle, seed: Int) -> Text {
     svg.line([vec2(148.0, 17.0), vec2(198.0, 17.0)], Paint { stroke: svg.faint_ink }),
     svg.text(vec2(margin, 23.2), task, Font { size: 3.2 }),
     svg.text(vec2(margin, 27.6), hint(puzzle.level), Font { size: 3.2 }),
-    draw_map(puzzle),
+    draw_map(puzzle, scenery),
     legend(puzzle.village.landmarks),
-    views(puzzle),
+    views(puzzle, scenery),
     footer(puzzle, seed),
   ])
 }
 
-fn draw_map(puzzle: Puzzle) -> Html {
+fn draw_map(puzzle: Puzzle, scenery: Scenery) -> Html {
   chart = Chart { size: map_size }
   landmarks = puzzle.village.landmarks
 
   var parts: List<Html> = [chart.ground(puzzle.village)]
+  for tree in scenery.trees { parts.push(chart.tree(tree)) }
   for landmark in landmarks { parts.push(chart.symbol(landmark)) }
   parts.push(chart.labels(landmarks))
   for spot, point in puzzle.spots {
     parts.push(chart.spot(point, spot, 3.1, Paint { fill: svg.ink, stroke: svg.white, width: 0.4 }))
   }
 
+  parts.push(svg.rectangle(vec2(0.0, 0.0), vec2(27.0, 6.5), Paint {
+    fill: svg.white,
+    stroke: svg.ink,
+  }))
+
+  parts.push(svg.text(vec2(13.5, 4.6), scenery.name, Font {
+    size: 3.6,
+    anchor: :middle,
+    is_bold: true,
+  }))
+
   parts.push(chart.north_arrow(vec2(chart.size - 8.0, 8.0), 5.0))
-  parts.push(chart.scale_bar(vec2(3.0, chart.size - 4.0)))
+  parts.push(chart.scale_bar(vec2(1.5, chart.size - 2.8)))
   svg.frame("map", vec2(margin, map_top), vec2(chart.size, chart.size), parts)
 }
 
@@ -82,7 +96,7 @@ fn legend(landmarks: [Landmark]) -> Html {
 }
 
 // Lays the views out two to a row, each with a box for its answer.
-fn views(puzzle: Puzzle) -> Html {
+fn views(puzzle: Puzzle, scenery: Scenery) -> Html {
   size = vec2(91.0, if puzzle.spots.size > 4 { 36.0 } else { 50.0 })
   cameras = picture.cameras(puzzle, size)
 
@@ -96,7 +110,7 @@ fn views(puzzle: Puzzle) -> Html {
         stroke: svg.ink,
         width: 0.3,
       }),
-      svg.frame("view", corner, size, [picture.draw(puzzle.village, cameras[spot], size)]),
+      svg.frame("view", corner, size, [picture.draw(puzzle.village, scenery, cameras[spot], size)]),
     ])
   }
 
