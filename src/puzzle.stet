@@ -89,6 +89,8 @@ pub fn Puzzle.of(
   take spots: List<Point>,
   take answers: List<Size>,
 ) -> Puzzle? {
+  claim if result is some(made) { made.level == level and made.spots == old spots }
+
   if answers.size != spots.size or not answers.all(answer => answer < spots.size) { return none }
 
   for own, spot in spots {

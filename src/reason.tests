@@ -1,0 +1,20 @@
+import ./maker
+import ./puzzle { Level }
+
+test "each other spot is ruled out once, by landmarks that the key lists as visible" (
+  seed: Int,
+  level: Level,
+) {
+  set_time_limit(120s)
+  made = maker.make(seed, level, 4)
+  for own, spot in made.spots {
+    reasons = find_all(made, own)
+    expect (reasons.flat_map(reason => reason.rules_out) + [own]).sorted() == [0, 1, 2, 3]
+
+    visible = sight.visible_order(made.village.landmarks, spot)
+    for reason in reasons {
+      expect visible.filter(each => each == reason.pair.left or each == reason.pair.right)
+        == [reason.pair.left, reason.pair.right]
+    }
+  }
+}
