@@ -1,8 +1,9 @@
 // The command, which makes one puzzle and writes its pages.
 import cli
 import io
+import ./key
 import ./maker { SpotCount }
-import ./puzzle { Level }
+import ./puzzle { Level, Puzzle }
 import ./sheet
 
 // Draws a village from several spots along its road, as a puzzle: which view is from which spot?
@@ -11,6 +12,7 @@ data Options {
   level: Level = :medium,  // how alike the views are
   spots: SpotCount = 6,    // how many spots and views
   sheet: cli.File?,        // where to save the sheet, as SVG; without it, the sheet is printed
+  key: cli.File?,          // where to save the answer key, as SVG
 }
 
 Options is cli.Cli { level as "--level" }
@@ -22,9 +24,27 @@ fn main() -> u8 {
   seed = options.seed else Random.below(1_000_000)
   puzzle = maker.make(seed, options.level, options.spots)
 
-  io.save_or_print(options.sheet?.path(), add => add(sheet.draw(puzzle, seed))) catch e {
-    return io.report(1, "standing: {e}")
+  write_pages(options, puzzle, seed) catch e {
+    return match e {
+      SameFile(_) =>
+        io.report(2, "standing: --key and --sheet are one file, so only the sheet was saved")
+      io.Error(reason) => io.report(1, "standing: {reason}")
+    }
   }
 
   0
+}
+
+type SameFile {}
+
+fn write_pages(options: Options, puzzle: Puzzle, seed: Int) {
+  io.save_or_print(options.sheet?.path(), add => add(sheet.draw(puzzle, seed)))
+  key_file = options.key else return
+
+  // Two names can only be compared once the file exists. The answers must never replace the sheet.
+  if options.sheet is some(sheet_file) and io.is_same_file(sheet_file.path(), key_file.path()) {
+    fail SameFile {}
+  }
+
+  io.save_or_print(key_file.path(), add => add(key.draw(puzzle, seed)))
 }

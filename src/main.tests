@@ -37,3 +37,33 @@ test "a sheet that can't be saved is reported" with scenarios {
     }
   })
 }
+
+test "the key is saved apart from the sheet, and can be made later from the seed" with scenarios {
+  with_tool(() => {
+    expect run_command("--seed 5 --sheet s.svg --key k.svg") == CommandResult {}
+    expect run_command("--seed 5").stdout == read_file("s.svg")
+    expect run_command("--seed 5 --key later.svg").stdout == read_file("s.svg")
+    expect read_file("k.svg") is some(saved) and saved.contains("View 6 is from")
+    expect read_file("later.svg") == read_file("k.svg")
+  })
+}
+
+test "the key never replaces the sheet" with scenarios {
+  with_tool(() => {
+    expect run_command("--seed 5 --sheet s.svg --key {each("s.svg", "./s.svg")}") == CommandResult {
+      exit_code: 2,
+      stderr: "standing: --key and --sheet are one file, so only the sheet was saved\n",
+    }
+
+    expect run_command("--seed 5").stdout == read_file("s.svg")
+  })
+}
+
+test "a key that can't be saved is reported" with scenarios {
+  with_tool(() => {
+    expect run_command("--sheet s.svg --key missing/k.svg") == CommandResult {
+      exit_code: 1,
+      stderr: "standing: \"missing/k.svg\": no such file or folder\n",
+    }
+  })
+}

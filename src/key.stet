@@ -1,0 +1,243 @@
+// The teacher's page: each view's letter, and the sight lines that decide it.
+import colors { Color }
+import markup
+import vectors { vec2 }
+import ./camera { Camera }
+import ./geometry { Point }
+import ./landmark { Landmark }
+import ./map { Chart }
+import ./model
+import ./picture
+import ./puzzle { Puzzle }
+import ./reason { Reason }
+import ./scenery { Scenery }
+import ./sheet
+import ./sight
+import ./stretch { Stretch }
+import ./svg { Font, Paint, Xy, hex }
+
+// A card has the view above its map, and the reasons beside them.
+const card_step = vec2(95.0, 87.5)
+const picture_size = vec2(54.0, 21.0)
+const map_size = 54.0
+
+// There's one for each reason, and at most one reason for each of the five other spots.
+const reason_colors: List<Color> = [
+  hex("#c8341f"),
+  hex("#1f5fbf"),
+  hex("#8a3ab0"),
+  hex("#0d7a4f"),
+  hex("#8a5a00"),
+]
+
+const stretch_color = hex("#ffb020")
+
+const guide: List<Text> = [
+  "Each map is turned so that my spot is at the bottom. Solid lines are sight lines, and the heavy ones decide the answer.",
+  "A pair swaps where the road crosses its dashed line. Ticks divide the road into stretches of one order, and mine is orange.",
+]
+
+// All that's said about one view. `visible` runs from left to right.
+data Card { own: Size, camera: Camera, visible: List<Landmark>, reasons: List<Reason> }
+
+pub fn draw(puzzle: Puzzle, seed: Int) -> Text {
+  scenery = Scenery(puzzle.village, seed)
+  cameras = picture.cameras(puzzle, picture_size)
+  stretches = stretch.find_all(puzzle.village)
+
+  title = "Key: {scenery.name}"
+  answers =
+    List.filled_by(puzzle.answers.size, view => "{view + 1}: {map.letter(puzzle.answers[view])}")
+  var parts: List<Html> = [
+    svg.text(vec2(12.0, 14.0), title, Font { size: 6.0, is_bold: true }),
+    svg.text(vec2(198.0, 14.0), answers.join(" · "), Font {
+      size: 4.5,
+      anchor: :end,
+      is_bold: true,
+    }),
+    svg.text(vec2(12.0, 18.8), guide[0], Font { size: 2.8 }),
+    svg.text(vec2(12.0, 22.4), guide[1], Font { size: 2.8 }),
+  ]
+
+  for view, own in puzzle.answers {
+    card = Card {
+      own,
+      camera: cameras[own],
+      visible: sight.visible_order(puzzle.village.landmarks, puzzle.spots[own]),
+      reasons: reason.find_all(puzzle, own),
+    }
+
+    heading = "View {view + 1} is from {map.letter(own)}"
+    drawn = svg.group("card", [
+      svg.text(vec2(0.0, -1.4), heading, Font { size: 3.6, is_bold: true }),
+      svg.frame("view", Xy.zero(), picture_size, [
+        picture.draw(puzzle.village, scenery, card.camera, picture_size),
+      ]),
+      card.picture_tags(),
+      card.draw_map(puzzle, stretches),
+      card.explain(puzzle.village.landmarks),
+    ])
+    parts.push(
+      svg.moved(vec2(12.0, 30.0) + card_step.times(vec2(F64(view % 2), F64(view / 2))), drawn)
+    )
+  }
+
+  parts.push(sheet.footer(puzzle, seed))
+  svg.page(title, parts)
+}
+
+fn Card.is_deciding(self, landmark: Landmark) -> Bool {
+  @reasons.any(reason => reason.pair.left == landmark or reason.pair.right == landmark)
+}
+
+// The visible landmarks are numbered from left to right, in the picture, on the map and in the
+// list.
+fn Card.tag(self, position: Size, middle: Xy) -> Html {
+  is_dark = @is_deciding(@visible[position])
+  paint = Paint { fill: if is_dark { svg.ink } else { svg.white }, stroke: svg.ink, width: 0.15 }
+  svg.badge(middle, 1.45, "{position + 1}", paint, if is_dark { svg.white } else { svg.ink })
+}
+
+fn Card.picture_tags(self) -> Html {
+  feet = @visible.map(landmark => @camera.project(model.above(landmark.middle, 0.0)))
+  xs = spread_out(feet.map(foot => foot.x), 3.2)
+
+  var parts = List<Html>()
+  for position, foot in feet {
+    middle = vec2(xs[position], picture_size.y + 2.2)
+    parts.push(svg.line([foot, middle], Paint { stroke: svg.ink, width: 0.12 }))
+    parts.push(@tag(position, middle))
+  }
+
+  Html.join(parts)
+}
+
+// Nudges rising numbers apart, until each is about `gap` or more past the one before.
+fn spread_out(take xs: List<F64>, gap: F64) -> List<F64> {
+  for _ in 0..30 {
+    for i in 1..xs.size {
+      push = max(gap - (xs[i] - xs[i - 1]), 0.0) / 2.0
+      xs[i - 1] -= push
+      xs[i] += push
+    }
+  }
+
+  xs
+}
+
+fn Card.draw_map(self, puzzle: Puzzle, stretches: [Stretch]) -> Html {
+  eye = puzzle.spots[@own]
+  chart = Chart { size: map_size, up: vec2(F64(-eye.x), F64(-eye.y)).normalize_or_zero() }
+
+  var parts: List<Html> = [chart.ground(puzzle.village), draw_stretches(chart, stretches, eye)]
+  for i, reason in @reasons {
+    left = chart.place(reason.pair.left.middle)
+    along = (chart.place(reason.pair.right.middle) - left).normalize_or_zero().scale(map_size)
+    paint = Paint { stroke: reason_colors[i], width: 0.25, dash: 0.9 }
+    parts.push(svg.group("swap-line", [svg.line([left - along, left + along], paint)]))
+  }
+
+  parts.push(@sight_lines(chart, puzzle.spots.map(point => chart.place(point))))
+  for landmark in puzzle.village.landmarks { parts.push(chart.symbol(landmark)) }
+  for spot, point in puzzle.spots {
+    fill = match @reasons.find_where(reason => reason.rules_out.has(spot)) {
+      some(i) => reason_colors[i]
+      none => svg.ink
+    }
+
+    parts.push(chart.spot(point, spot, if spot == @own { 2.0 } else { 1.6 }, Paint { fill }))
+  }
+
+  parts.push(chart.north_arrow(vec2(4.0, map_size - 4.0), 2.8))
+  svg.frame("map", vec2(0.0, picture_size.y + 4.4), vec2(map_size, map_size), parts)
+}
+
+fn draw_stretches(chart: Chart, stretches: [Stretch], eye: Point) -> Html {
+  var parts = List<Html>()
+  for i, stretch in stretches {
+    places = stretch.points.map(point => chart.place(point))
+    if stretch.points.has(eye) {
+      parts.push(svg.line(places, Paint { stroke: stretch_color, width: 1.4 }))
+    }
+
+    if i > 0 {
+      before = chart.place(stretches[i - 1].points.last() else panic("a stretch has a point"))
+      middle = before.mix(places[0], 0.5)
+      across = (places[0] - before).normalize_or_zero().perpendicular().scale(0.9)
+      parts.push(svg.line([middle - across, middle + across], Paint {
+        stroke: svg.faint_ink,
+        width: 0.15,
+      }))
+    }
+  }
+
+  Html.join(parts)
+}
+
+// Each line runs through its landmark, to a numbered tag that's beyond the village and clear of
+// the spots' letters.
+fn Card.sight_lines(self, chart: Chart, letters: [Xy]) -> Html {
+  tag_distance = chart.scaled(15_000.0)
+  eye = chart.place(@camera.eye)
+  ways = @visible.map(landmark => (chart.place(landmark.middle) - eye).normalize_or_zero())
+  angles = spread_out(ways.map(way => way.x.atan2(-way.y)), 3.1 / tag_distance)
+
+  var parts = List<Html>()
+  for position, landmark in @visible {
+    end = eye + ways[position].scale(tag_distance - 3.5)
+    outward = vec2(angles[position].sin(), -angles[position].cos())
+    var tag = eye + outward.scale(tag_distance)
+    while letters.any(letter => (letter - tag).length() < 3.1) { tag = tag + outward.scale(0.5) }
+
+    line = if @is_deciding(landmark) {
+      svg.group("deciding-line", [svg.line([eye, end, tag], Paint { stroke: svg.ink, width: 0.3 })])
+    } else {
+      svg.line([eye, end, tag], Paint { stroke: svg.faint_ink, width: 0.1 })
+    }
+
+    parts.extend([line, @tag(position, tag)])
+  }
+
+  Html.join(parts)
+}
+
+fn Card.explain(self, landmarks: [Landmark]) -> Html {
+  font = Font { size: 2.5 }
+  var parts = List<Html>(), at = vec2(picture_size.x + 2.5, 2.4)
+  for position, landmark in @visible {
+    parts.push(@tag(position, at + vec2(1.45, -0.85)))
+    parts.push(svg.text(at + vec2(4.0, 0.0), landmark.kind.title, font))
+    at.y += 3.3
+  }
+
+  for hidden in landmarks.filter(landmark => not @visible.has(landmark)) {
+    parts.push(svg.text(at, "{hidden.kind.title}: obscured", Font { ..font, color: svg.faint_ink }))
+  }
+
+  at.y = picture_size.y + 7.5
+  for i, reason in @reasons {
+    verdict = "so it's not {either(reason.rules_out.map(spot => map.letter(spot)))}."
+    parts.push(svg.group("reason", [
+      svg.text(at, "The {reason.pair.left.kind.title} is left", font),
+      svg.text(at + vec2(0.0, 3.0), "of the {reason.pair.right.kind.title},", font),
+      svg.text(at + vec2(0.0, 6.0), verdict, Font {
+        ..font,
+        color: reason_colors[i],
+        is_bold: true,
+      }),
+    ]))
+    at.y += 10.8
+  }
+
+  Html.join(parts)
+}
+
+fn either(letters: [Text]) -> Text {
+  require letters.size > 0
+
+  last = letters.size - 1
+  if last == 0 { letters[0] } else { "{letters[..last].join(", ")} or {letters[last]}" }
+}
+
+expect either(["A"]) == "A" and either(["A", "C", "D"]) == "A, C or D"
+expect spread_out([0.0, 1.0, 9.0], 3.0) == [-1.0, 2.0, 9.0]
