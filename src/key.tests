@@ -1,0 +1,70 @@
+import ./maker
+import ./puzzle { Level }
+import ./reader { Node, Plan }
+
+// Returns the landmark that's named between two phrases, as the SVG names its group.
+fn named(line: Str, before: Str, after: Str) -> Text {
+  line.trim_prefix(before).trim_suffix(after).replace(" ", "_")
+}
+
+// Whether the line's first part passes through the place, to within the SVG's rounding.
+fn passes_through(group: Node, place: Xy) -> Bool {
+  points = group.children[0].points()
+  (points[1] - points[0]).normalize_or_zero().cross(place - points[0]).abs() < 0.03
+}
+
+fn expect_true_key(seed: Int, level: Level, count: maker.SpotCount) {
+  made = maker.make(seed, level, count)
+  sheet_page = reader.parse(sheet.draw(made, seed))
+  sheet_plan = Plan(sheet_page.all_named("map")[0])
+  key_page = reader.parse(draw(made, seed))
+  cards = key_page.all_named("card")
+  expect cards.size == count
+
+  var answers = List<Text>()
+  for i, view in sheet_page.all_named("view") {
+    [letter] = sheet_plan.spots_that_match(view) else panic("the view is ambiguous")
+    answers.push("{i + 1}: {letter}")
+    card = cards[i]
+    card_plan = Plan(card.all_named("map")[0])
+    expect card.words()[0] == "View {i + 1} is from {letter}"
+    expect card_plan.spots_that_match(card.all_named("view")[0]) == [letter]
+
+    sight_lines = card.all_named("deciding-line")
+    for line in sight_lines {
+      expect line.children[0].points()[0] == card_plan.spots[letter]
+    }
+
+    var accounted_for: List<Text> = [letter]
+    for n, reason in card.all_named("reason") {
+      words = reason.words()
+      left = named(words[0], "The ", " is left")
+      right = named(words[1], "of the ", ",")
+      expect reader.trusted_pairs(view).has((left, right))
+
+      for place in [card_plan.landmarks[left], card_plan.landmarks[right]] {
+        expect sight_lines.any(line => passes_through(line, place))
+        expect passes_through(card.all_named("swap-line")[n], place)
+      }
+
+      for other in sheet_plan.spots.keys().filter(each => words[2].contains(each)) {
+        expect sheet_plan.has_order(other, right, left)
+        accounted_for.push(other)
+      }
+    }
+
+    expect accounted_for.sorted() == sheet_plan.spots.keys()
+  }
+
+  expect key_page.words().has(answers.join(" · "))
+}
+
+test "the key's letters, reasons and lines are true of the sheet" {
+  set_time_limit(120s)
+  expect_true_key(each(0..6), each(Level.all), 4)
+}
+
+test "and are for the largest sheets" {
+  set_time_limit(120s)
+  expect_true_key(1, each(Level.all), 6)
+}
