@@ -16,3 +16,20 @@
 4. A picture shows what I'd really see from its spot on the map.
 5. The key gives the right letters, and its sight lines rule out every other spot.
 6. The same seed and options give the same sheet and key.
+
+## Other rules
+- A village has at least one tower, one barn and one fence, and no two landmarks are alike.
+- A landmark is hidden if something nearer stands on the sight line to its middle, even if its top or
+  its edge shows. The key lists it as obscured. If only its edge is covered, it's listed in the order
+  but never used in a reason. Heights don't count.
+- A view has at most one hidden landmark, and none on a hard sheet.
+- The middles of two visible landmarks are at least 2° apart in a view.
+- Stretches are found at the road's points, which are about 1.5 m apart, so a shorter one may be
+  missed.
+- Spots are at least 12 m apart, and are lettered in their order along the road.
+- The views are never in the letters' order, though one may fall in its own place.
+- All the views on a page have one lens, and are seen from 4.5 m up.
+- Trees and hills are only scenery, and never stand in front of a landmark.
+- `--sheet` and `--key` replace files that exist. The sheet is written first. If both name one file,
+  it keeps the sheet.
+- The exit code is 1 if a page can't be written, and 2 for wrong options.
