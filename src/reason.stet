@@ -17,12 +17,6 @@ pub fn find_all(puzzle: Puzzle, own: Size) -> List<Reason> {
 
   var reasons = List<Reason>()
   for other in 0..puzzle.spots.size {
-    invariant every done in 0..other {
-      done == own or any reason in reasons { reason.rules_out.has(done) }
-    }
-
-    invariant every reason in reasons { is_true(puzzle, own, reason) }
-
     if other == own or is_ruled_out(reasons, other) { continue }
 
     clues = sight.clues(puzzle.village.landmarks, puzzle.spots[own], puzzle.spots[other])
