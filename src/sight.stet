@@ -1,23 +1,32 @@
 // What a traveler can see from a place on the map, and what tells two places apart.
+part proofs/sight
+
 import ./geometry { Point, is_left_of }
 import ./landmark { Landmark }
+import ./rules { Way, meets, side, toward }
 
 pub data Pair { left: Landmark, right: Landmark }
 
 // A fence is low and full of gaps, so the only thing that it can hide is another fence.
 fn can_hide(eye: Point, front: Landmark, back: Landmark) -> Bool {
+  claim result == rules.may_block(eye, front, back)
+
   (front.kind.family != :fence or back.kind.family == :fence)
     and eye.squared_distance_to(front.middle) < eye.squared_distance_to(back.middle)
 }
 
 // Whether there's daylight between the two, with all of `a` to the left of all of `b`.
 pub fn is_wholly_left_of(eye: Point, a: Landmark, b: Landmark) -> Bool {
+  claim if result { rules.are_apart(eye, a, b) } by { no_line_meets_both(eye, a, b) }
+
   a.corners.all(p => b.corners.all(q => is_left_of(eye, p, q)))
 }
 
 // Whether nothing stands in front of any part of the landmark. Heights are left out, so a tower
 // that rises behind a barn isn't in full view.
 pub fn is_in_full_view(landmarks: [Landmark], eye: Point, landmark: Landmark) -> Bool {
+  claim if result { rules.is_uncovered(landmarks, eye, landmark) }
+
   landmarks.all(other => {
     not can_hide(eye, other, landmark)
       or is_wholly_left_of(eye, other, landmark)
@@ -27,6 +36,8 @@ pub fn is_in_full_view(landmarks: [Landmark], eye: Point, landmark: Landmark) ->
 
 // Whether something stands on the sight line to the landmark's middle.
 pub fn is_hidden(landmarks: [Landmark], eye: Point, landmark: Landmark) -> Bool {
+  claim result == rules.is_obscured(landmarks, eye, landmark)
+
   landmarks.any(other => {
     can_hide(eye, other, landmark)
       and not other.corners.all(corner => is_left_of(eye, corner, landmark.middle))
@@ -36,6 +47,11 @@ pub fn is_hidden(landmarks: [Landmark], eye: Point, landmark: Landmark) -> Bool 
 
 // Returns the landmarks that aren't hidden, from left to right.
 pub fn visible_order(landmarks: [Landmark], eye: Point) -> List<Landmark> {
+  claim is_permutation(
+    result,
+    landmarks.filter(each => not rules.is_obscured(landmarks, eye, each)),
+  )
+
   var visible = landmarks.filter(landmark => not is_hidden(landmarks, eye, landmark))
   visible.sort_with((a, b) => is_left_of(eye, a.middle, b.middle))
   visible
