@@ -1,6 +1,9 @@
 // A puzzle that's fair. The only way to make one is `Puzzle.of`, which refuses any other.
-import ./geometry { Point, is_left_of }
+part proofs/puzzle
+
+import ./geometry { Point }
 import ./landmark { Landmark }
+import ./rules
 import ./sight
 import ./village { LandmarkCount, Village }
 
@@ -26,7 +29,7 @@ pub type Puzzle {
   // A view matches its own spot and no other, going only by the landmarks that are in full view.
   claim every own in 0..@spots.size {
     every other in 0..@spots.size {
-      matches(@village.landmarks, @spots[own], @spots[other]) == (other == own)
+      rules.matches(@village.landmarks, @spots[own], @spots[other]) == (other == own)
     }
   }
 
@@ -34,50 +37,35 @@ pub type Puzzle {
   claim every own in 0..@spots.size {
     every other in 0..@spots.size {
       if other != own {
-        has_plain_swap(@village.landmarks, @spots[own], @spots[other])
+        rules.has_evidence(@village.landmarks, @spots[own], @spots[other])
       }
     }
   }
 
+  // On a hard sheet, each view has a twin.
   claim if @level == :hard {
     every spot in @spots {
-      any twin in @spots { are_twins(@village.landmarks, spot, twin) }
+      any twin in @spots { rules.differ_by_one_swap(@village.landmarks, spot, twin) }
     }
   }
-
-// Whether a reader who has the view from `eye` would find the same order at `spot` on the map.
-spec fn matches(landmarks: [Landmark], eye: Point, spot: Point) -> Bool {
-  every a in landmarks {
-    every b in landmarks {
-      if sight.is_in_full_view(landmarks, eye, a)
-          and sight.is_in_full_view(landmarks, eye, b)
-          and is_left_of(eye, a.middle, b.middle) {
-        is_left_of(spot, a.middle, b.middle)
-      }
-    }
-  }
-}
-
-spec fn has_plain_swap(landmarks: [Landmark], here: Point, there: Point) -> Bool {
-  any a in landmarks {
-    any b in landmarks {
-      sight.is_plain(landmarks, here, a, b) and sight.is_plain(landmarks, there, b, a)
-    }
-  }
-}
 
 // Whether the two views differ by just one swapped pair. Nothing may be hidden in either, since a
 // landmark that came or went would be a second difference.
 pub fn are_twins(landmarks: [Landmark], here: Point, there: Point) -> Bool {
+  claim if result { rules.differ_by_one_swap(landmarks, here, there) } by {
+    one_count_is_one_swap(landmarks, here, there)
+  }
+
   sight.swap_count(landmarks, here, there) == 1
     and sight.swap_count(landmarks, there, here) == 1
+    and landmarks.any(a => landmarks.any(b => sight.is_swapped(here, there, a, b)))
     and not landmarks.any(landmark => sight.is_hidden(landmarks, here, landmark))
     and not landmarks.any(landmark => sight.is_hidden(landmarks, there, landmark))
 }
 
 pub fn Level.tells_apart(self, landmarks: [Landmark], here: Point, there: Point) -> Bool {
   claim if result {
-    has_plain_swap(landmarks, here, there) and not matches(landmarks, here, there)
+    rules.has_evidence(landmarks, here, there) and not rules.matches(landmarks, here, there)
   }
 
   sight.clues(landmarks, here, there).size >= @least_clues

@@ -47,6 +47,22 @@ test "views aren't twins if a landmark is hidden in one of them" {
   expect not are_twins(with_fence, south_west, south_east)
 }
 
+test "views aren't twins if two pairs fall into line, and none is swapped" {
+  landmarks = [
+    at(:rail_fence, 0, -20),
+    at(:clock_tower, 0, 20),
+    at(:picket_fence, 20, -20),
+    at(:red_barn, 30, 40),
+  ]
+
+  here = meters(0, -80)
+  there = meters(10, -80)
+  expect sight.swap_count(landmarks, here, there) == 1
+  expect sight.swap_count(landmarks, there, here) == 1
+  expect sight.visible_order(landmarks, each(here, there)).size == 4
+  expect not are_twins(landmarks, here, there)
+}
+
 test "each spot has to have one view" {
   spots = [south_west, south_east]
   expect not is_accepted(triangle, :hard, spots, [0, 0])

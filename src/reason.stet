@@ -1,5 +1,6 @@
 // Works out why a view can only be from its own spot.
 import ./puzzle { Puzzle }
+import ./rules
 import ./sight { Pair, is_clue }
 
 // The view has the pair in this order, and the spots in `rules_out` have it the other way round.
@@ -33,7 +34,13 @@ spec fn is_true(puzzle: Puzzle, own: Size, reason: Reason) -> Bool {
     and puzzle.village.landmarks.has(reason.pair.right)
     and every other in reason.rules_out {
       other < puzzle.spots.size
-        and is_clue(puzzle.village.landmarks, puzzle.spots[own], puzzle.spots[other], reason.pair)
+        and rules.is_evidence(
+          puzzle.village.landmarks,
+          puzzle.spots[own],
+          puzzle.spots[other],
+          reason.pair.left,
+          reason.pair.right,
+        )
     }
 }
 

@@ -59,3 +59,78 @@ pub spec fn is_obscured(landmarks: [Landmark], eye: Point, landmark: Landmark) -
 pub spec fn sees_in_order(eye: Point, a: Landmark, b: Landmark) -> Bool {
   side(eye, toward(eye, a.middle), b.middle) > 0
 }
+
+// Whether a reader who has the view from `eye` would find the same order at `spot` on the map. They
+// trust only the landmarks that are uncovered.
+pub spec fn matches(landmarks: [Landmark], eye: Point, spot: Point) -> Bool {
+  every a in landmarks {
+    every b in landmarks {
+      if is_uncovered(landmarks, eye, a)
+          and is_uncovered(landmarks, eye, b)
+          and sees_in_order(eye, a, b) {
+        sees_in_order(spot, a, b)
+      }
+    }
+  }
+}
+
+// Whether `a` is left of `b` from `here`, and right of it from `there`.
+pub spec fn is_swapped(here: Point, there: Point, a: Landmark, b: Landmark) -> Bool {
+  sees_in_order(here, a, b) and sees_in_order(there, b, a)
+}
+
+// Whether both landmarks are uncovered, with daylight between them.
+pub spec fn stand_clear(landmarks: [Landmark], eye: Point, a: Landmark, b: Landmark) -> Bool {
+  is_uncovered(landmarks, eye, a) and is_uncovered(landmarks, eye, b) and are_apart(eye, a, b)
+}
+
+// Whether the pair is swapped, and nobody could miss it from either place.
+pub spec fn is_evidence(
+  landmarks: [Landmark],
+  here: Point,
+  there: Point,
+  a: Landmark,
+  b: Landmark,
+) -> Bool {
+  is_swapped(here, there, a, b)
+    and stand_clear(landmarks, here, a, b)
+    and stand_clear(landmarks, there, b, a)
+}
+
+pub spec fn has_evidence(landmarks: [Landmark], here: Point, there: Point) -> Bool {
+  any a in landmarks {
+    any b in landmarks { is_evidence(landmarks, here, there, a, b) }
+  }
+}
+
+// Whether `a` is left of `b` from `here`, but not from `there`.
+pub spec fn loses_order(here: Point, there: Point, a: Landmark, b: Landmark) -> Bool {
+  sees_in_order(here, a, b) and not sees_in_order(there, a, b)
+}
+
+pub spec fn lost_pair_count(landmarks: [Landmark], here: Point, there: Point) -> Int {
+  landmarks.sum(a => landmarks.count(b => loses_order(here, there, a, b)))
+}
+
+// Whether the landmarks at `i` and `j` are swapped, and every other pair keeps its order.
+pub spec fn is_only_swap(landmarks: [Landmark], here: Point, there: Point, i: Int, j: Int) -> Bool {
+  0 <= i < landmarks.size
+    and 0 <= j < landmarks.size
+    and is_swapped(here, there, landmarks[i], landmarks[j])
+    and every k, a in landmarks {
+      every l, b in landmarks {
+        (k == i and l == j)
+          or (k == j and l == i)
+          or sees_in_order(here, a, b) == sees_in_order(there, a, b)
+      }
+    }
+}
+
+// Whether the two views show every landmark, and differ by one swapped pair and nothing else.
+pub spec fn differ_by_one_swap(landmarks: [Landmark], here: Point, there: Point) -> Bool {
+  (every each in landmarks { not is_obscured(landmarks, here, each) })
+    and (every each in landmarks { not is_obscured(landmarks, there, each) })
+    and any i in 0..landmarks.size {
+      any j in 0..landmarks.size { is_only_swap(landmarks, here, there, i, j) }
+    }
+}

@@ -57,9 +57,17 @@ pub fn visible_order(landmarks: [Landmark], eye: Point) -> List<Landmark> {
   visible
 }
 
+pub fn is_swapped(here: Point, there: Point, left: Landmark, right: Landmark) -> Bool {
+  claim result == rules.is_swapped(here, there, left, right)
+
+  is_left_of(here, left.middle, right.middle) and is_left_of(there, right.middle, left.middle)
+}
+
 // Counts the pairs of landmarks, hidden or not, that run left to right from `here` but not from
-// `there`.
+// `there`. That includes a pair that's in line from `there`.
 pub fn swap_count(landmarks: [Landmark], here: Point, there: Point) -> Int {
+  claim result == rules.lost_pair_count(landmarks, here, there)
+
   landmarks.sum(a => {
     landmarks.count(b => {
       is_left_of(here, a.middle, b.middle) and not is_left_of(there, a.middle, b.middle)
@@ -77,6 +85,10 @@ pub fn is_plain(landmarks: [Landmark], eye: Point, left: Landmark, right: Landma
 
 // A clue is a pair that's plainly in one order from `here`, and plainly in the other from `there`.
 pub fn is_clue(landmarks: [Landmark], here: Point, there: Point, pair: Pair) -> Bool {
+  claim if result {
+    rules.is_evidence(landmarks, here, there, pair.left, pair.right)
+  }
+
   is_plain(landmarks, here, pair.left, pair.right)
     and is_plain(landmarks, there, pair.right, pair.left)
 }
@@ -89,8 +101,7 @@ pub fn clues(landmarks: [Landmark], here: Point, there: Point) -> List<Pair> {
   for left in landmarks {
     for right in landmarks {
       // This cheap test rules out most pairs, before they're copied.
-      if not is_left_of(here, left.middle, right.middle) { continue }
-      if not is_left_of(there, right.middle, left.middle) { continue }
+      if not is_swapped(here, there, left, right) { continue }
 
       pair = Pair { left, right }
       if is_clue(landmarks, here, there, pair) { found.push(pair) }
