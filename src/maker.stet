@@ -16,6 +16,12 @@ const picks_per_village = 20
 
 pub fn make(seed: Int, level: Level, spot_count: SpotCount) -> Puzzle {
   claim result.level == level and result.spots.size == spot_count
+  claim not result.answers.is_sorted()
+  claim result.village.landmarks.size == match level {
+    :easy => 5
+    :medium => 7
+    :hard => 6
+  }
 
   var rng = random.new(seed)
   loop {
@@ -75,6 +81,8 @@ fn can_share_sheet(level: Level, landmarks: [Landmark], a: Point, b: Point) -> B
 
 // Any order can come up, but for A, B, C and so on, which would look like no shuffle at all.
 fn shuffled_answers(edit rng: Rng, count: SpotCount) -> List<Size> {
+  claim not result.is_sorted()
+
   var answers = List<Size>()
   for spot in 0..count { answers.push(spot) }
   while answers.is_sorted() { rng.shuffle(edit answers) }

@@ -21,6 +21,9 @@ pub type Puzzle {
   pub readonly spots: List<Point>,
   pub readonly answers: List<Size>,
 }
+  // No landmark can be taken for another.
+  claim rules.are_all_different(@village.landmarks)
+
   // There's one view from each spot.
   claim @answers.size == @spots.size
   claim every answer in @answers { answer < @spots.size }
@@ -42,12 +45,30 @@ pub type Puzzle {
     }
   }
 
+  // Any two views differ by as many such pairs as README.md promises.
+  claim every own in 0..@spots.size {
+    every other in 0..@spots.size {
+      if other != own {
+        has_promised_swaps(@level, @village.landmarks, @spots[own], @spots[other])
+      }
+    }
+  }
+
   // On a hard sheet, each view has a twin.
   claim if @level == :hard {
     every spot in @spots {
       any twin in @spots { rules.differ_by_one_swap(@village.landmarks, spot, twin) }
     }
   }
+
+// The numbers are written out again, so that a slip in Level's table can't change the promise.
+spec fn has_promised_swaps(level: Level, landmarks: [Landmark], here: Point, there: Point) -> Bool {
+  rules.evidence_count(landmarks, here, there) >= match level {
+    :easy => 3
+    :medium => 2
+    :hard => 1
+  }
+}
 
 // Whether the two views differ by just one swapped pair. Nothing may be hidden in either, since a
 // landmark that came or went would be a second difference.
@@ -68,6 +89,8 @@ pub fn Level.tells_apart(self, landmarks: [Landmark], here: Point, there: Point)
     rules.has_evidence(landmarks, here, there) and not rules.matches(landmarks, here, there)
   }
 
+  claim if result { has_promised_swaps(self, landmarks, here, there) }
+
   sight.clues(landmarks, here, there).size >= @least_clues
 }
 
@@ -78,6 +101,11 @@ pub fn Puzzle.of(
   take answers: List<Size>,
 ) -> Puzzle? {
   claim if result is some(made) { made.level == level and made.spots == old spots }
+  claim if result is some(made) { made.village == old village and made.answers == old answers }
+
+  for i, landmark in village.landmarks {
+    if village.landmarks[..i].any(earlier => earlier.kind == landmark.kind) { return none }
+  }
 
   if answers.size != spots.size or not answers.all(answer => answer < spots.size) { return none }
 

@@ -25,6 +25,18 @@ test "one swap makes a hard puzzle, and three make an easy one" {
   expect not is_accepted(triangle, :hard, [south_west, north_east], [1, 0])
 }
 
+test "two swaps make a medium puzzle, but not an easy one" {
+  east = meters(100, -2)
+  expect sight.clues(triangle, south_west, east).size == 2
+  expect is_accepted(triangle, :medium, [south_west, east], [1, 0])
+  expect not is_accepted(triangle, :easy, [south_west, east], [1, 0])
+}
+
+test "two landmarks of one kind are refused" {
+  alike = [triangle[0], at(:church_tower, 0, -20), triangle[2]]
+  expect not is_accepted(alike, :hard, [south_west, south_east], [1, 0])
+}
+
 test "two spots with the same order are refused" {
   level = each(Level.all)
   expect not is_accepted(triangle, level, [south_west, meters(-35, -80)], [1, 0])

@@ -103,6 +103,10 @@ pub spec fn has_evidence(landmarks: [Landmark], here: Point, there: Point) -> Bo
   }
 }
 
+pub spec fn evidence_count(landmarks: [Landmark], here: Point, there: Point) -> Int {
+  landmarks.sum(a => landmarks.count(b => is_evidence(landmarks, here, there, a, b)))
+}
+
 // Whether `a` is left of `b` from `here`, but not from `there`.
 pub spec fn loses_order(here: Point, there: Point, a: Landmark, b: Landmark) -> Bool {
   sees_in_order(here, a, b) and not sees_in_order(there, a, b)
@@ -133,4 +137,10 @@ pub spec fn differ_by_one_swap(landmarks: [Landmark], here: Point, there: Point)
     and any i in 0..landmarks.size {
       any j in 0..landmarks.size { is_only_swap(landmarks, here, there, i, j) }
     }
+}
+
+pub spec fn are_all_different(landmarks: [Landmark]) -> Bool {
+  every i, a in landmarks {
+    every j, b in landmarks { i == j or a.kind != b.kind }
+  }
 }

@@ -96,10 +96,19 @@ pub fn is_clue(landmarks: [Landmark], here: Point, there: Point, pair: Pair) -> 
 pub fn clues(landmarks: [Landmark], here: Point, there: Point) -> List<Pair> {
   claim every pair in result { landmarks.has(pair.left) and landmarks.has(pair.right) }
   claim every pair in result { is_clue(landmarks, here, there, pair) }
+  claim result.size <= rules.evidence_count(landmarks, here, there)
 
   var found = List<Pair>()
-  for left in landmarks {
-    for right in landmarks {
+  for i, left in landmarks {
+    invariant found.size <= landmarks[..i].sum(
+      a => landmarks.count(b => rules.is_evidence(landmarks, here, there, a, b))
+    )
+
+    spec earlier = found.size
+    for j, right in landmarks {
+      invariant found.size
+        <= earlier + landmarks[..j].count(b => rules.is_evidence(landmarks, here, there, left, b))
+
       // This cheap test rules out most pairs, before they're copied.
       if not is_swapped(here, there, left, right) { continue }
 

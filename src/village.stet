@@ -21,6 +21,8 @@ pub type LandmarkCount = Int where 3 <= it <= 7
 pub data Village { landmarks: List<Landmark>, road: List<Point> }
 
 pub fn Village.random(edit rng: Rng, landmark_count: LandmarkCount) -> Village {
+  claim result.landmarks.size == landmark_count
+
   var landmarks = List<Landmark>()
   for kind in choose_kinds(edit rng, landmark_count) {
     middle = free_place(edit rng, landmarks)
@@ -31,6 +33,8 @@ pub fn Village.random(edit rng: Rng, landmark_count: LandmarkCount) -> Village {
 }
 
 fn choose_kinds(edit rng: Rng, count: LandmarkCount) -> List<Kind> {
+  claim result.size == count
+
   loop {
     kinds = rng.sample(Kind.all, count)
     if Family.all.all(family => kinds.any(kind => kind.family == family)) {
