@@ -5,6 +5,7 @@ import ./geometry { Point }
 import ./landmark { Landmark }
 import ./rules
 import ./sight
+import ./stretch
 import ./village { LandmarkCount, Village }
 
 // Any two views of a sheet are told apart by at least `least_clues` pairs of landmarks.
@@ -23,6 +24,8 @@ pub type Puzzle {
 }
   // No landmark can be taken for another.
   claim rules.are_all_different(@village.landmarks)
+
+  claim every spot in @spots { @village.road.has(spot) }
 
   // There's one view from each spot.
   claim @answers.size == @spots.size
@@ -110,7 +113,7 @@ pub fn Puzzle.of(
   if answers.size != spots.size or not answers.all(answer => answer < spots.size) { return none }
 
   for own, spot in spots {
-    if not answers.has(own) { return none }
+    if not village.road.has(spot) or not answers.has(own) { return none }
     if level == :hard and not spots.any(twin => are_twins(village.landmarks, spot, twin)) {
       return none
     }
@@ -123,4 +126,16 @@ pub fn Puzzle.of(
   }
 
   Puzzle { village, level, spots, answers }
+}
+
+// Each spot is in one of the road's stretches, and shares it with no other spot.
+pub proof fn spots_are_in_different_stretches(puzzle: Puzzle, own: Size) {
+  require own < puzzle.spots.size
+
+  claim any each in stretch.find_all(puzzle.village) { each.points.has(puzzle.spots[own]) }
+  claim every each in stretch.find_all(puzzle.village) {
+    every other, spot in puzzle.spots {
+      if each.points.has(puzzle.spots[own]) and each.points.has(spot) { other == own }
+    }
+  }
 }

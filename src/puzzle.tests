@@ -37,6 +37,11 @@ test "two landmarks of one kind are refused" {
   expect not is_accepted(alike, :hard, [south_west, south_east], [1, 0])
 }
 
+test "a spot that's off the road is refused" {
+  village = Village { landmarks: triangle, road: [each(south_west, south_east), north_east] }
+  expect Puzzle.of(village, :hard, [south_west, south_east], [1, 0]) is none
+}
+
 test "two spots with the same order are refused" {
   level = each(Level.all)
   expect not is_accepted(triangle, level, [south_west, meters(-35, -80)], [1, 0])

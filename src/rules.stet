@@ -60,6 +60,13 @@ pub spec fn sees_in_order(eye: Point, a: Landmark, b: Landmark) -> Bool {
   side(eye, toward(eye, a.middle), b.middle) > 0
 }
 
+// Whether every pair of landmarks, hidden or not, runs the same way from both places.
+pub spec fn keeps_order(landmarks: [Landmark], here: Point, there: Point) -> Bool {
+  every a in landmarks {
+    every b in landmarks { sees_in_order(here, a, b) == sees_in_order(there, a, b) }
+  }
+}
+
 // Whether a reader who has the view from `eye` would find the same order at `spot` on the map. They
 // trust only the landmarks that are uncovered.
 pub spec fn matches(landmarks: [Landmark], eye: Point, spot: Point) -> Bool {

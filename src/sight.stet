@@ -67,6 +67,9 @@ pub fn is_swapped(here: Point, there: Point, left: Landmark, right: Landmark) ->
 // `there`. That includes a pair that's in line from `there`.
 pub fn swap_count(landmarks: [Landmark], here: Point, there: Point) -> Int {
   claim result == rules.lost_pair_count(landmarks, here, there)
+  claim (result == 0) == every a in landmarks {
+    every b in landmarks { not rules.loses_order(here, there, a, b) }
+  }
 
   landmarks.sum(a => {
     landmarks.count(b => {

@@ -1,6 +1,7 @@
 // Divides the road into stretches, along each of which the landmarks keep one left-to-right order.
 import ./geometry { Point, angle_between, origin }
 import ./landmark { Landmark }
+import ./rules
 import ./sight
 import ./village { Village }
 
@@ -17,8 +18,31 @@ pub data Stretch { points: List<Point> } where points.size > 0
 
 // Returns the stretches in their order along the road.
 pub fn find_all(village: Village) -> List<Stretch> {
+  claim result.flat_map(each => each.points) == village.road
+  claim every each in result { has_one_order(village.landmarks, each) }
+
+  // The road is cut only where the order changes.
+  claim every i in 1..result.size {
+    not rules.keeps_order(village.landmarks, result[i - 1].points[0], result[i].points[0])
+  }
+
   var stretches = List<Stretch>(), start = 0
   for end in 1..=village.road.size {
+    invariant start < end
+    invariant stretches.flat_map(each => each.points) == village.road[..start]
+    invariant every each in stretches { has_one_order(village.landmarks, each) }
+    invariant every at in start + 1..end {
+      rules.keeps_order(village.landmarks, village.road[start], village.road[at])
+    }
+
+    invariant every i in 1..stretches.size {
+      not rules.keeps_order(village.landmarks, stretches[i - 1].points[0], stretches[i].points[0])
+    }
+
+    invariant if stretches.last() is some(last) {
+      not rules.keeps_order(village.landmarks, last.points[0], village.road[start])
+    }
+
     if end < village.road.size
         and has_same_order(village.landmarks, village.road[start], village.road[end]) {
       continue
@@ -31,7 +55,13 @@ pub fn find_all(village: Village) -> List<Stretch> {
   stretches
 }
 
+pub spec fn has_one_order(landmarks: [Landmark], stretch: Stretch) -> Bool {
+  every point in stretch.points { rules.keeps_order(landmarks, stretch.points[0], point) }
+}
+
 fn has_same_order(landmarks: [Landmark], here: Point, there: Point) -> Bool {
+  claim result == rules.keeps_order(landmarks, here, there)
+
   sight.swap_count(landmarks, here, there) == 0 and sight.swap_count(landmarks, there, here) == 0
 }
 
