@@ -3,6 +3,7 @@ import random { Rng }
 import ./geometry { Point }
 import ./landmark { Landmark }
 import ./puzzle { Level, Puzzle, are_twins }
+import ./rules
 import ./stretch
 import ./village { Village }
 
@@ -23,6 +24,9 @@ pub fn make(seed: Int, level: Level, spot_count: SpotCount) -> Puzzle {
     :hard => 6
   }
 
+  // The sheet tells its reader that one landmark may be hidden.
+  claim every spot in result.spots { rules.obscured_count(result.village.landmarks, spot) <= 1 }
+
   var rng = random.new(seed)
   loop {
     village = Village.random(edit rng, level.landmark_count)
@@ -36,6 +40,9 @@ pub fn make(seed: Int, level: Level, spot_count: SpotCount) -> Puzzle {
 // Returns spots from different stretches, in their order along the road.
 fn pick_spots(edit rng: Rng, village: Village, level: Level, count: SpotCount) -> List<Point>? {
   claim if result is some(spots) { spots.size == count }
+  claim if result is some(spots) {
+    every spot in spots { rules.obscured_count(village.landmarks, spot) <= 1 }
+  }
 
   landmarks = village.landmarks
   candidates = stretch.find_all(village).filter_map(each => each.best_spot(landmarks))

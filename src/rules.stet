@@ -55,6 +55,10 @@ pub spec fn is_obscured(landmarks: [Landmark], eye: Point, landmark: Landmark) -
   }
 }
 
+pub spec fn obscured_count(landmarks: [Landmark], eye: Point) -> Int {
+  landmarks.count(each => is_obscured(landmarks, eye, each))
+}
+
 // Whether someone who looks at `a` has `b` on their right.
 pub spec fn sees_in_order(eye: Point, a: Landmark, b: Landmark) -> Bool {
   side(eye, toward(eye, a.middle), b.middle) > 0

@@ -52,6 +52,8 @@ pub fn visible_order(landmarks: [Landmark], eye: Point) -> List<Landmark> {
     landmarks.filter(each => not rules.is_obscured(landmarks, eye, each)),
   )
 
+  claim result.size == landmarks.size - rules.obscured_count(landmarks, eye)
+
   var visible = landmarks.filter(landmark => not is_hidden(landmarks, eye, landmark))
   visible.sort_with((a, b) => is_left_of(eye, a.middle, b.middle))
   visible
