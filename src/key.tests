@@ -56,6 +56,7 @@ fn expect_true_key(seed: Int, level: Level, count: maker.SpotCount) {
     expect accounted_for.sorted() == sheet_plan.spots.keys()
   }
 
+  expect reader.solve(sheet_page) == answers
   expect key_page.words().has(answers.join(" · "))
 }
 

@@ -1,5 +1,6 @@
 // These tests run the real main on a simulated machine.
 import server/scenarios { CommandResult, read_file, run_command }
+import ./reader
 
 fn with_tool(scene: fn()) { scenarios.run(main, autostart: false, scene) }
 
@@ -45,6 +46,20 @@ test "the key is saved apart from the sheet, and can be made later from the seed
     expect run_command("--seed 5 --key later.svg").stdout == read_file("s.svg")
     expect read_file("k.svg") is some(saved) and saved.contains("View 6 is from")
     expect read_file("later.svg") == read_file("k.svg")
+  })
+}
+
+test "a new sheet comes with its own key" with scenarios {
+  with_tool(() => {
+    level = each("easy", "medium", "hard")
+    sheet_page = reader.parse(run_command("--level {level} --spots 4 --key k.svg").stdout)
+    key_words = reader.parse(read_file("k.svg") else panic("no key")).words()
+    expect key_words.has(reader.solve(sheet_page).join(" · "))
+
+    // The village's name and the foot of the page say which sheet a key belongs to.
+    expect sheet_page.all_named("map")[0].words().has(key_words[0].trim_prefix("Key: "))
+    expect key_words.last() == sheet_page.words().last()
+    expect key_words.last() is some(foot) and foot.ends_with("level {level} · 4 spots")
   })
 }
 

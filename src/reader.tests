@@ -48,6 +48,25 @@ fn number(text: Str?) -> F64 {
   (text else panic("missing")).to_float() else panic("not a number")
 }
 
+pub fn Node.number(self, name: Str) -> F64 { number(@attribute(name)) }
+
+// Returns the elements with this tag, however deep they are.
+pub fn Node.all_tagged(self, tag: Str) -> List<Node> {
+  if @line.starts_with("<{tag} ") {
+    [self]
+  } else {
+    @children.flat_map(child => child.all_tagged(tag))
+  }
+}
+
+// This is a circle's middle, a text's anchor, or the top left corner of a frame or a rectangle.
+pub fn Node.place(self) -> Place {
+  if @line.starts_with("<circle ") { return vec2(@number("cx"), @number("cy")) }
+  vec2(@number("x"), @number("y"))
+}
+
+pub fn Node.extent(self) -> Place { vec2(@number("width"), @number("height")) }
+
 pub fn Node.points(self) -> List<Place> {
   listed = @attribute("points") else return []
   listed.split(' ').map(pair => vec2(number(pair.cut(',').0), number(pair.cut(',').1)))
@@ -61,8 +80,7 @@ pub fn Plan.new(map: Node) -> Plan {
   var plan = Plan { landmarks: Map(), spots: Map() }
   for node in map.children {
     if node.name() == "spot" {
-      disc = node.children[0]
-      plan.spots[node.words()[0]] = vec2(number(disc.attribute("cx")), number(disc.attribute("cy")))
+      plan.spots[node.words()[0]] = node.children[0].place()
     } else if is_landmark(node.name()) {
       outline = node.children[0].points()
       total = vec2(outline.sum(point => point.x), outline.sum(point => point.y))
@@ -121,4 +139,22 @@ pub fn trusted_pairs(view: Node) -> List<(Text, Text)> {
 pub fn Plan.spots_that_match(self, view: Node) -> List<Text> {
   pairs = trusted_pairs(view)
   @spots.keys().filter(letter => pairs.all(((left, right)) => @has_order(letter, left, right)))
+}
+
+// Returns the page's own words that stand just above the frame.
+pub fn heading_of(page: Node, frame: Node) -> List<Text> {
+  page.children[0].children.flat_map(node => {
+    if not node.line.starts_with("<text ") { return [] }
+    offset = node.place() - frame.place()
+    if 0.0 <= offset.x < frame.extent().x and -5.0 < offset.y < 0.0 { node.words() } else { [] }
+  })
+}
+
+// Fills in the sheet, with answers such as "2: C". Each number is the one that heads the picture.
+pub fn solve(sheet: Node) -> List<Text> {
+  plan = Plan(sheet.all_named("map")[0])
+  sheet.all_named("view").map(view => {
+    number_shown = copy heading_of(sheet, view)[0].trim_prefix("View ")
+    "{number_shown}: {plan.spots_that_match(view).join(" or ")}"
+  })
 }

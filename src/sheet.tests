@@ -1,5 +1,8 @@
 import ./maker
-import ./reader { Plan }
+import ./reader { Node, Plan }
+import ./samples { Sample }
+
+fn Sample.sheet(self) -> Node { reader.parse(draw(@puzzle(), @seed)) }
 
 fn expect_solvable(seed: Int, level: Level, count: maker.SpotCount) {
   made = maker.make(seed, level, count)
@@ -11,6 +14,7 @@ fn expect_solvable(seed: Int, level: Level, count: maker.SpotCount) {
   for i, view in views {
     letter = ["A", "B", "C", "D", "E", "F"][made.answers[i]]
     expect plan.spots_that_match(view) == [letter]
+    expect reader.heading_of(page, view) == ["View {i + 1}", "I was at"]
 
     // Every landmark is painted, and the nearer is painted over the further.
     distances = reader.figures(view)
@@ -45,4 +49,26 @@ test "each picture on a hard sheet has a twin with two neighbors swapped" {
 
     expect swaps.any(swapped => orders.has(swapped))
   }
+}
+
+test "the frames are on the paper and clear of each other" {
+  set_time_limit(120s)
+  page = Sample { seed: 1, level: :medium, spots: each(3, 4, 5, 6) }.sheet()
+  frames = ["map", "legend", "view"].flat_map(name => page.all_named(name))
+  for i, frame in frames {
+    start = frame.place()
+    end = start + frame.extent()
+    expect start.x > 10.0 and start.y > 10.0 and end.x < 200.0 and end.y < 288.0
+    for other in frames[..i] {
+      other_end = other.place() + other.extent()
+      expect other_end.x < start.x or other_end.y < start.y
+    }
+  }
+}
+
+test "only a hard sheet warns of twins, and only the others of a hidden landmark" {
+  level = each(Level.all)
+  words = Sample { seed: 1, level, spots: 3 }.sheet().words().join(" ")
+  expect words.contains("just one swapped pair") == (level == :hard)
+  expect words.contains("One may be hidden") == (level != :hard)
 }
