@@ -1,6 +1,7 @@
 import ./maker
 import ./puzzle { Level }
 import ./reader { Node, Plan }
+import ./samples { Sample }
 
 // Returns the landmark that's named between two phrases, as the SVG names its group.
 fn named(line: Str, before: Str, after: Str) -> Text {
@@ -68,4 +69,35 @@ test "the key's letters, reasons and lines are true of the sheet" {
 test "and are for the largest sheets" {
   set_time_limit(120s)
   expect_true_key(1, each(Level.all), 6)
+}
+
+test "each map is the sheet's, turned to put its spot at the bottom" (sample: Sample) {
+  set_time_limit(120s)
+  made = sample.puzzle()
+  sheet_map = reader.parse(sheet.draw(made, sample.seed)).all_named("map")[0]
+  for card in reader.parse(draw(made, sample.seed)).all_named("card") {
+    card_map = card.all_named("map")[0]
+    from_middle = own_spot(card) - card_map.extent().scale(0.5)
+    expect from_middle.x.abs() < 0.011 and from_middle.y > 0.0
+
+    // The needle is under 2 mm long, so rounding may turn it by half a degree.
+    expected = by_compass(sheet_map)
+    found = by_compass(card_map)
+    expect found.keys() == expected.keys()
+    for name, place in found { expect (place - expected[name]).length() < 0.005 }
+  }
+}
+
+fn own_spot(card: Node) -> Xy {
+  Plan(card.all_named("map")[0]).spots[card.words()[0].last_bytes(1)]
+}
+
+// Returns how far east and north of the map's middle each thing is, as shares of the map's width.
+fn by_compass(drawn: Node) -> Map<Text, Xy> {
+  plan = Plan(drawn)
+  north = reader.north_of(drawn)
+  Map.of(plan.landmarks.entry_list() + plan.spots.entry_list(), entry => {
+    offset = entry.value.scale(1.0 / drawn.extent().x) - vec2(0.5, 0.5)
+    (entry.key, vec2(north.cross(offset), north.dot(offset)))
+  })
 }

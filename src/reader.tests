@@ -67,6 +67,20 @@ pub fn Node.place(self) -> Place {
 
 pub fn Node.extent(self) -> Place { vec2(@number("width"), @number("height")) }
 
+// This is the middle of a rectangle, or the point above a text's anchor that's halfway up a
+// capital.
+pub fn Node.middle(self) -> Place {
+  if @line.starts_with("<text ") { return @place() - vec2(0.0, 0.36 * @number("font-size")) }
+  @place() + @extent().scale(0.5)
+}
+
+// Whether none of the circle is cut off by this frame.
+pub fn Node.holds(self, disc: Node) -> Bool {
+  radius = disc.number("r")
+  radius <= disc.place().x <= @extent().x - radius
+    and radius <= disc.place().y <= @extent().y - radius
+}
+
 pub fn Node.points(self) -> List<Place> {
   listed = @attribute("points") else return []
   listed.split(' ').map(pair => vec2(number(pair.cut(',').0), number(pair.cut(',').1)))
@@ -74,17 +88,41 @@ pub fn Node.points(self) -> List<Place> {
 
 fn is_landmark(name: Str) -> Bool { ["tower", "barn", "fence"].any(word => name.ends_with(word)) }
 
-pub data Plan { landmarks: Map<Text, Place>, spots: Map<Text, Place> }
+pub fn middle_of(points: [Place]) -> Place {
+  vec2(points.sum(point => point.x), points.sum(point => point.y)).scale(1.0 / F64(points.size))
+}
+
+// Returns how far the place is from the nearest part of a line through these points.
+pub fn distance_to_line(points: [Place], place: Place) -> F64 {
+  var least = (points[0] - place).length()
+  for i in 1..points.size {
+    step = points[i] - points[i - 1]
+    if step.length() == 0.0 { continue }
+    share = ((place - points[i - 1]).dot(step) / step.length_squared()).clamp(0.0, 1.0)
+    least = min(least, (points[i - 1] + step.scale(share) - place).length())
+  }
+
+  least
+}
+
+// `landmarks` has the middle of each outline.
+pub data Plan {
+  landmarks: Map<Text, Place>,
+  outlines: Map<Text, List<Place>>,
+  spots: Map<Text, Place>,
+  road: List<Place>,
+}
 
 pub fn Plan.new(map: Node) -> Plan {
-  var plan = Plan { landmarks: Map(), spots: Map() }
+  road = map.all_tagged("polyline")[0].points()
+  var plan = Plan { landmarks: Map(), outlines: Map(), spots: Map(), road }
   for node in map.children {
     if node.name() == "spot" {
       plan.spots[node.words()[0]] = node.children[0].place()
     } else if is_landmark(node.name()) {
       outline = node.children[0].points()
-      total = vec2(outline.sum(point => point.x), outline.sum(point => point.y))
-      plan.landmarks[node.name()] = total.scale(1.0 / F64(outline.size))
+      plan.landmarks[node.name()] = middle_of(outline)
+      plan.outlines[node.name()] = outline
     }
   }
 
@@ -94,6 +132,32 @@ pub fn Plan.new(map: Node) -> Plan {
 // Whether you'd turn clockwise on the page, at this spot, to look from `left` to `right`.
 pub fn Plan.has_order(self, letter: Str, left: Str, right: Str) -> Bool {
   (@landmarks[left] - @spots[letter]).cross(@landmarks[right] - @spots[letter]) > 0.0
+}
+
+// Returns the way that the map's needle points. This panics unless it points at the N.
+pub fn north_of(map: Node) -> Place {
+  [needle] =
+    map.children.filter(node => node.line.starts_with("<polygon ")) else panic("one needle")
+  [letter] = map.all_tagged("text").filter(node => node.words() == ["N"]) else panic("one N")
+  middle = middle_of(needle.points())
+  tip = needle.points().max_by(point => (point - middle).length()) else panic("no points")
+  north = (tip - middle).normalize_or_zero()
+  if (letter.middle() - middle).normalize_or_zero().dot(north) < 0.99 { panic("the N is astray") }
+  north
+}
+
+// Returns the meters to a millimeter, going by the bar that's level with a length in meters.
+pub fn scale_of(map: Node) -> F64 {
+  [label] =
+    map.all_tagged("text").filter(node => node.words()[0].ends_with(" m")) else panic("one scale")
+  blocks = map.all_tagged("rect").filter(block => {
+    (block.middle().y - label.middle().y).abs() < 1.0
+      and block.place().x + block.extent().x < label.place().x
+  })
+
+  last = blocks[blocks.size - 1]
+  number(label.words()[0].trim_suffix(" m"))
+    / (last.place().x + last.extent().x - blocks[0].place().x)
 }
 
 // How far a landmark reaches across a picture.

@@ -72,3 +72,43 @@ test "only a hard sheet warns of twins, and only the others of a hidden landmark
   expect words.contains("just one swapped pair") == (level == :hard)
   expect words.contains("One may be hidden") == (level != :hard)
 }
+
+// Whether the map's north arrow and scale bar put the place on paper at this point on the ground.
+fn shows_at(drawn: Node, place: reader.Place, point: Point) -> Bool {
+  north = reader.north_of(drawn)
+  meters = (place - drawn.extent().scale(0.5)).scale(reader.scale_of(drawn))
+  east_and_north = vec2(north.cross(meters), north.dot(meters))
+  (east_and_north - vec2(F64(point.x), F64(point.y)).scale(0.01)).length() < 0.1
+}
+
+test "the north arrow and the scale bar put everything where it really is" (sample: Sample) {
+  set_time_limit(120s)
+  made = sample.puzzle()
+  drawn = reader.parse(draw(made, sample.seed)).all_named("map")[0]
+  plan = Plan(drawn)
+  for i, letter in plan.spots.keys() { expect shows_at(drawn, plan.spots[letter], made.spots[i]) }
+
+  expect plan.outlines.size == made.village.landmarks.size
+  for landmark in made.village.landmarks {
+    outline = plan.outlines[landmark.kind.name]
+    expect outline.size == landmark.corners.size
+    for i, corner in landmark.corners { expect shows_at(drawn, outline[i], corner) }
+  }
+}
+
+test "the spots are whole, on the road, and lettered along it" (sample: Sample) {
+  set_time_limit(120s)
+  drawn = sample.sheet().all_named("map")[0]
+  plan = Plan(drawn)
+  expect plan.spots.keys().join("") == "ABCDEF".first_bytes(sample.spots)
+
+  positions = plan.spots.values().filter_map(spot => plan.road.find(spot))
+  expect positions.size == sample.spots and positions.is_sorted()
+
+  for spot in drawn.all_named("spot") {
+    disc = spot.children[0]
+    radius = disc.number("r")
+    expect drawn.holds(disc)
+    expect plan.spots.count((_, other) => (other - disc.place()).length() < 2.0 * radius) == 1
+  }
+}
