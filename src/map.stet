@@ -78,7 +78,11 @@ fn posts(corners: [Xy], per_side: Size) -> List<Xy> {
   places
 }
 
-// Names each landmark, on whichever side of it has the most room.
+// A label should be this much nearer to its own landmark than to any other.
+const label_lead = 0.8
+
+// Names each landmark, on whichever side of it has the most room. A side where the name could be
+// taken for another landmark's is a last resort.
 pub fn Chart.labels(self, landmarks: [Landmark]) -> Html {
   font = Font { size: 2.7, anchor: :middle }
   var taken = landmarks.map(landmark => @place(landmark.middle)), parts = List<Html>()
@@ -86,15 +90,48 @@ pub fn Chart.labels(self, landmarks: [Landmark]) -> Html {
     middle = @place(landmark.middle)
     others = taken.filter(place => place != middle)
     sides = List.filled_by(8, i => label_place(@symbol_reach(landmark), middle, F64(i) * tau / 8.0))
-    best = sides.max_by(side => room_at(side, others)) else panic("there are eight sides")
+    best = sides.max_by(
+      side => (min(@lead_at(side, landmark, landmarks), label_lead), room_at(side, others))
+    ) else panic("there are eight sides")
     taken.push(best)
 
     for row, word in landmark.kind.title.split(' ').list() {
-      parts.push(svg.text(best + vec2(0.0, -0.5 + 2.7 * F64(row)), word, font))
+      parts.push(svg.text(baseline(best, row), word, font))
     }
   }
 
   svg.group("labels", parts)
+}
+
+fn baseline(label: Xy, row: Int) -> Xy { label + vec2(0.0, -0.5 + 2.7 * F64(row)) }
+
+// Returns how much nearer a label at this place is to its own landmark than to any other.
+fn Chart.lead_at(self, label: Xy, own: Landmark, landmarks: [Landmark]) -> F64 {
+  var nearest_other = F64.infinity()
+  for other in landmarks {
+    if other != own {
+      nearest_other = min(nearest_other, @gap(label, own.kind.title, other))
+    }
+  }
+
+  nearest_other - @gap(label, own.kind.title, own)
+}
+
+// Returns the space between a label's words and a landmark's outline. A letter is about 1.3 mm wide
+// and 2 mm tall.
+fn Chart.gap(self, label: Xy, title: Str, landmark: Landmark) -> F64 {
+  outline = posts(landmark.corners.map(corner => @place(corner)), 4)
+  var least = F64.infinity()
+  for row, word in title.split(' ').list() {
+    middle = baseline(label, row) - vec2(0.0, 1.0)
+    half = vec2(0.65 * F64(word.size), 1.0)
+    for point in outline {
+      beyond = (point - middle).map(length => length.abs()) - half
+      least = min(least, beyond.map(length => max(length, 0.0)).length())
+    }
+  }
+
+  least
 }
 
 fn Chart.symbol_reach(self, landmark: Landmark) -> F64 {

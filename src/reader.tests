@@ -134,6 +134,26 @@ pub fn Plan.has_order(self, letter: Str, left: Str, right: Str) -> Bool {
   (@landmarks[left] - @spots[letter]).cross(@landmarks[right] - @spots[letter]) > 0.0
 }
 
+// Returns the landmark that comes nearest to any of these centered words. A letter is about half as
+// wide as the font's size.
+pub fn Plan.nearest_to(self, words: [Node]) -> Text {
+  var edge = List<Place>()
+  for word in words {
+    size = word.number("font-size")
+    half = vec2(0.24 * size * F64(word.words()[0].size), 0.36 * size)
+    for step in -8..=8 {
+      for up in [-1.0, 1.0] {
+        edge.push(word.middle() + half.times(vec2(F64(step) / 8.0, up)))
+      }
+    }
+  }
+
+  @outlines.keys().min_by(name => {
+    ring = @outlines[name] + @outlines[name][..1]
+    edge.map(place => distance_to_line(ring, place)).min_by(distance => distance) else 0.0
+  }) else panic("no landmarks")
+}
+
 // Returns the way that the map's needle points. This panics unless it points at the N.
 pub fn north_of(map: Node) -> Place {
   [needle] =

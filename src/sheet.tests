@@ -112,3 +112,30 @@ test "the spots are whole, on the road, and lettered along it" (sample: Sample) 
     expect plan.spots.count((_, other) => (other - disc.place()).length() < 2.0 * radius) == 1
   }
 }
+
+fn expect_true_labels(sample: Sample) {
+  drawn = sample.sheet().all_named("map")[0]
+  plan = Plan(drawn)
+  var named = List<Text>()
+  for label in drawn.all_named("labels")[0].children.chunks(2) {
+    name = label.flat_map(word => word.words()).join("_")
+    expect plan.nearest_to(label) == name
+    named.push(name)
+  }
+
+  expect named.sorted() == plan.landmarks.keys().sorted()
+}
+
+test "each label on the map names the landmark that's nearest to it" (sample: Sample) {
+  set_time_limit(120s)
+  expect_true_labels(sample)
+}
+
+test "and does where the side with the most room is beside another landmark" {
+  set_time_limit(120s)
+  expect_true_labels(Sample {
+    seed: each(2163, 4485, 10186, 11318, 11849),
+    level: :medium,
+    spots: 3,
+  })
+}
