@@ -41,3 +41,8 @@ test "a barn's corners run anticlockwise, starting along a long side" {
   expect barn.corners.map(corner => (corner.x, corner.y))
     == [(525, -325), (1475, -325), (1475, 325), (525, 325)]
 }
+
+test "a kind's title and family go with its name" {
+  kind = each(Kind.all)
+  expect kind.title == kind.name.replace("_", " ") and kind.name.ends_with(kind.family.name)
+}

@@ -195,3 +195,17 @@ test "a model stays inside its corners, and reaches each of them" (kind: landmar
     expect points.any(point => (point - from).length() < 0.001)
   }
 }
+
+test "a model has its own color from the map, and its family's height" {
+  kind = each(landmark.Kind.all)
+  built = faces(Landmark(kind, geometry.origin, 0.0))
+  expect landmark.Kind.all.filter(other => built.any(face => face.color == palette.color_of(other)))
+    == [kind]
+
+  top = built.flat_map(face => face.points).map(point => point.z).max_by(z => z) else 0.0
+  expect match kind.family {
+    :tower => top > 10.0
+    :barn => 6.0 < top < 8.0
+    :fence => 1.0 < top < 2.5
+  }
+}

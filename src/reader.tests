@@ -74,6 +74,14 @@ pub fn Node.middle(self) -> Place {
   @place() + @extent().scale(0.5)
 }
 
+// Returns the corners of all the polygons in a group, once it's been moved into place.
+pub fn Node.corners(self) -> List<Place> {
+  corners = @all_tagged("polygon").flat_map(polygon => polygon.points())
+  transform = @attribute("transform") else return corners
+  (x, y) = transform.trim_prefix("translate(").trim_suffix(")").cut(' ')
+  corners.map(corner => corner + vec2(number(x), number(y)))
+}
+
 // Whether none of the circle is cut off by this frame.
 pub fn Node.holds(self, disc: Node) -> Bool {
   radius = disc.number("r")

@@ -139,3 +139,31 @@ test "and does where the side with the most room is beside another landmark" {
     spots: 3,
   })
 }
+
+// Returns what a symbol is made of, without its size or its place.
+fn look_of(symbol: Node) -> List<(Text?, Int)> {
+  symbol.children.map(mark => (mark.attribute("fill"), mark.points().size))
+}
+
+test "each row of the legend has one landmark's name, symbol and picture" (sample: Sample) {
+  set_time_limit(120s)
+  page = sample.sheet()
+  drawn = page.all_named("map")[0]
+  legend_frame = page.all_named("legend")[0]
+  words = legend_frame.all_tagged("text")
+  expect words[0].words() == ["on the map"] and words[1].words() == ["in a view"]
+
+  names = words[2..].map(word => word.words()[0].replace(" ", "_"))
+  expect names.sorted() == Plan(drawn).landmarks.keys().sorted()
+  for row, name in names {
+    [symbol, figure] = legend_frame.all_tagged("g").filter(group => {
+      (reader.middle_of(group.corners()).y - words[2 + row].middle().y).abs() < 6.0
+    }) else panic("a row has two drawings")
+
+    expect (reader.middle_of(symbol.corners()).x - words[0].middle().x).abs() < 4.0
+    expect (reader.middle_of(figure.corners()).x - words[1].middle().x).abs() < 4.0
+    expect figure.name() == name
+    expect names.filter(each => look_of(drawn.all_named(each)[0]) == look_of(symbol.children[0]))
+      == [name]
+  }
+}
