@@ -101,3 +101,61 @@ fn by_compass(drawn: Node) -> Map<Text, Xy> {
     (entry.key, vec2(north.cross(offset), north.dot(offset)))
   })
 }
+
+// Calls `check` with each card of the key, and the spot that its heading names.
+fn for_each_card(sample: Sample, check: fn(Node, Puzzle, Point)) {
+  made = sample.puzzle()
+  cards = reader.parse(draw(made, sample.seed)).all_named("card")
+  expect cards.size == sample.spots
+  for card in cards {
+    own = "ABCDEF".find_bytes(card.words()[0].last_bytes(1)) else panic("no letter")
+    check(card, made, made.spots[own])
+  }
+}
+
+test "a card lists what's visible from left to right, and the rest as obscured" (sample: Sample) {
+  set_time_limit(120s)
+  for_each_card(sample, (card, made, eye) => {
+    landmarks = made.village.landmarks
+    hidden = landmarks.filter(each => sight.is_hidden(landmarks, eye, each))
+    expect card.words().filter(line => line.contains("obscured"))
+      == hidden.map(each => "{each.kind.title}: obscured")
+
+    left_to_right = landmarks
+      .filter(each => not hidden.has(each))
+      .sorted_by(each => geometry.angle_between(eye, geometry.origin, each.middle))
+    expect reader.list_of(card).map(((tag, name)) => "{tag.number} {name}")
+      == List.filled_by(left_to_right.size, i => "{i + 1} {left_to_right[i].kind.name}")
+  })
+}
+
+test "a number leads to the same landmark in the list, the picture and the map" (sample: Sample) {
+  set_time_limit(120s)
+  for_each_card(sample, (card, _, _) => {
+    card_map = card.all_named("map")[0]
+    figures = reader.figures(card.all_named("view")[0])
+    listed = reader.list_of(card)
+    in_picture = reader.tags_in(card).filter(tag => not listed.any(row => row.0 == tag))
+    on_map = reader.tags_in(card_map)
+    expect in_picture.size == listed.size and on_map.size == listed.size
+
+    for i, (tag, name) in listed {
+      expect in_picture[i].number == tag.number and on_map[i].number == tag.number
+
+      figure = figures.first_where(each => each.name == name) else panic("it isn't painted")
+      foot = in_picture[i].leader(card).points()[0]
+      expect (foot.x - (figure.left + figure.right) / 2.0).abs()
+        < (figure.right - figure.left) / 8.0
+
+      sight_line = on_map[i].leader(card_map).points()
+      expect sight_line[0] == own_spot(card)
+      expect reader.distance_to_line(sight_line[..2], Plan(card_map).landmarks[name]) < 0.02
+
+      // Just the landmarks that a reason names are dark, and have heavy lines.
+      reasons = card.all_named("reason").flat_map(each => each.words())
+      is_named = reasons.any(line => line.contains(name.replace("_", " ")))
+      expect [tag, in_picture[i], on_map[i]].all(each => each.is_dark() == is_named)
+      expect (on_map[i].leader(card_map).number("stroke-width") > 0.2) == is_named
+    }
+  })
+}

@@ -250,3 +250,37 @@ pub fn solve(sheet: Node) -> List<Text> {
     "{number_shown}: {plan.spots_that_match(view).join(" or ")}"
   })
 }
+
+// A numbered disc on the key.
+pub data Tag { disc: Node, number: Text }
+
+// Returns the numbered discs that are directly in this group or frame.
+pub fn tags_in(group: Node) -> List<Tag> {
+  texts = group.children.filter(node => node.line.starts_with("<text "))
+  group.children.filter(node => node.line.starts_with("<circle ")).filter_map(disc => {
+    digit = try texts.first_where(text => (text.middle() - disc.place()).length() < 0.1)
+    Tag { disc, number: digit.words()[0] }
+  })
+}
+
+pub fn Tag.is_dark(self) -> Bool { @disc.attribute("fill") != "#ffffff" }
+
+// Returns the one line in the group that ends on this tag.
+pub fn Tag.leader(self, group: Node) -> Node {
+  [line] = group.all_tagged("polyline").filter(each => each.points().last() == @disc.place())
+    else panic("a tag has one line")
+  line
+}
+
+// Returns a card's numbered list, with the landmark that's named beside each tag.
+pub fn list_of(card: Node) -> List<(Tag, Text)> {
+  picture_width = card.all_named("view")[0].extent().x
+  tags_in(card).filter(tag => tag.disc.place().x > picture_width + 2.0).map(tag => {
+    [title] = card.all_tagged("text").filter(text => {
+      offset = text.middle() - tag.disc.place()
+      offset.x > 2.0 and offset.y.abs() < 1.0
+    }) else panic("a tag has one name beside it")
+
+    (tag, title.words()[0].replace(" ", "_"))
+  })
+}
