@@ -186,8 +186,7 @@ fn Card.sight_lines(self, chart: Chart, letters: [Xy]) -> Html {
   for position, landmark in @visible {
     end = eye + ways[position].scale(tag_distance - 3.5)
     outward = vec2(angles[position].sin(), -angles[position].cos())
-    var tag = eye + outward.scale(tag_distance)
-    while letters.any(letter => (letter - tag).length() < 3.1) { tag = tag + outward.scale(0.5) }
+    tag = clear_of(letters, eye + outward.scale(tag_distance), outward)
 
     line = if @is_deciding(landmark) {
       svg.group("deciding-line", [svg.line([eye, end, tag], Paint { stroke: svg.ink, width: 0.3 })])
@@ -199,6 +198,20 @@ fn Card.sight_lines(self, chart: Chart, letters: [Xy]) -> Html {
   }
 
   Html.join(parts)
+}
+
+// Moves a tag outward until it's clear of the letters, or inward if the frame would cut it off
+// there.
+fn clear_of(letters: [Xy], tag: Xy, outward: Xy) -> Xy {
+  beyond = slide(letters, tag, outward)
+  fits = [beyond.x, beyond.y].all(at => 1.5 <= at <= map_size - 1.5)
+  if fits { beyond } else { slide(letters, tag, outward.scale(-1.0)) }
+}
+
+fn slide(letters: [Xy], start: Xy, way: Xy) -> Xy {
+  var tag = start
+  while letters.any(letter => (letter - tag).length() < 3.1) { tag = tag + way.scale(0.5) }
+  tag
 }
 
 fn Card.explain(self, landmarks: [Landmark]) -> Html {

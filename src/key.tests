@@ -159,3 +159,23 @@ test "a number leads to the same landmark in the list, the picture and the map" 
     }
   })
 }
+
+fn expect_whole_tags(sample: Sample) {
+  for_each_card(sample, (card, _, _) => {
+    card_map = card.all_named("map")[0]
+    for tag in reader.tags_in(card_map) {
+      expect card_map.holds(tag.disc)
+      expect Plan(card_map).spots.all((_, spot) => (spot - tag.disc.place()).length() > 3.05)
+    }
+  })
+}
+
+test "a number on the map is inside the frame, and clear of the letters" (sample: Sample) {
+  set_time_limit(120s)
+  expect_whole_tags(sample)
+}
+
+test "and is where there's no room beyond a letter" {
+  set_time_limit(120s)
+  expect_whole_tags(Sample { seed: each(178, 344), level: :medium, spots: 6 })
+}
