@@ -179,3 +179,62 @@ test "and is where there's no room beyond a letter" {
   set_time_limit(120s)
   expect_whole_tags(Sample { seed: each(178, 344), level: :medium, spots: 6 })
 }
+
+test "ticks divide the road into stretches, and only the view's own is orange" (sample: Sample) {
+  set_time_limit(120s)
+  for_each_card(sample, (card, made, eye) => {
+    card_map = card.all_named("map")[0]
+    road = Plan(card_map).road
+    lines = card_map.children.filter(node => node.line.starts_with("<polyline "))
+    orange = lines.filter(line => line.attribute("stroke") == "#ffb020").map(line => line.points())
+    ticks = lines.filter(line => line.points().size == 2 and line.attribute("stroke") != "#ffb020")
+
+    stretches = stretch.find_all(made.village)
+    expect ticks.size == stretches.size - 1
+
+    var start = 0
+    for i, each in stretches {
+      end = start + each.points.size
+      if each.points.has(eye) {
+        expect orange == [copy road[start..end]] and orange[0].has(own_spot(card))
+      }
+
+      if i > 0 {
+        cut = road[start - 1].mix(road[start], 0.5)
+        expect (reader.middle_of(ticks[i - 1].points()) - cut).length() < 0.02
+      }
+
+      start = end
+    }
+
+    expect orange.size == 1
+  })
+}
+
+test "a reason shares a color with its dashed line and the spots that it rules out" (
+  sample: Sample,
+) {
+  set_time_limit(120s)
+  for_each_card(sample, (card, _, _) => {
+    card_map = card.all_named("map")[0]
+    swap_lines = card.all_named("swap-line").map(group => group.children[0])
+    reasons = card.all_named("reason")
+    expect swap_lines.size == reasons.size
+    for n, each in reasons {
+      verdict = each.children[2]
+      color = verdict.attribute("fill")
+      expect swap_lines.filter(line => line.attribute("stroke") == color) == [swap_lines[n]]
+      expect swap_lines[n].number("stroke-dasharray") > 0.0
+
+      // The line runs off the map at both ends, so it shows every place where it crosses the road.
+      size = card_map.extent()
+      expect swap_lines[n].points().all(end => not (0.0 < end.x < size.x and 0.0 < end.y < size.y))
+
+      expect verdict.words()[0].contains("s not ")
+      for spot in card_map.all_named("spot") {
+        is_ruled_out = verdict.words()[0].contains(spot.words()[0])
+        expect (spot.children[0].attribute("fill") == color) == is_ruled_out
+      }
+    }
+  })
+}
