@@ -1,4 +1,6 @@
+import random
 import ./landmark { Kind }
+import ./village { Village }
 
 fn meters(x: Int, y: Int) -> Point { Point { x: x * 100, y: y * 100 } }
 fn at(kind: Kind, x: Int, y: Int) -> Landmark { Landmark(kind, meters(x, y), 0.0) }
@@ -50,4 +52,49 @@ test "two landmarks that overlap are no clue, though neither is hidden" {
   expect swap_count(overlapping, south, meters(80, 80)) == 0
   expect swap_count(overlapping, south, meters(-80, 0)) == 1
   expect clues(overlapping, south, meters(-80, 0)).is_empty()
+}
+
+// Returns where the sight line to `target` meets each wall, as a share of the way to the target.
+fn wall_crossings(eye: Point, target: Point, landmark: Landmark) -> List<F64> {
+  var shares = List<F64>()
+  for i, from in landmark.corners {
+    to = landmark.corners[(i + 1) % landmark.corners.size]
+    (way_x, way_y) = (target.x - eye.x, target.y - eye.y)
+    (wall_x, wall_y) = (to.x - from.x, to.y - from.y)
+    slant = F64(way_x * wall_y - way_y * wall_x)
+    if slant == 0.0 { continue }
+
+    along_wall = F64((from.x - eye.x) * way_y - (from.y - eye.y) * way_x) / slant
+    if 0.0 <= along_wall <= 1.0 {
+      shares.push(F64((from.x - eye.x) * wall_y - (from.y - eye.y) * wall_x) / slant)
+    }
+  }
+
+  shares
+}
+
+// The claims and the pictures both take the landmark with the nearer middle to be the one in front.
+// That's only so because of how far apart a village puts them.
+test "on any sight line from the road, the landmark with the nearer middle comes first" (
+  seed: Int,
+) {
+  set_time_limit(120s)
+  var rng = random.new(seed), crossings = 0
+  village = Village.random(edit rng, 7)
+  for step in 0..village.road.size by 4 {
+    eye = village.road[step]
+    for landmark in village.landmarks {
+      for other in village.landmarks {
+        if other == landmark { continue }
+
+        is_nearer = eye.squared_distance_to(other.middle) < eye.squared_distance_to(landmark.middle)
+        for share in landmark.corners.flat_map(corner => wall_crossings(eye, corner, other)) {
+          expect share > 0.0 and (share < 1.0) == is_nearer
+          crossings += 1
+        }
+      }
+    }
+  }
+
+  expect crossings > 0
 }
