@@ -40,7 +40,7 @@ const guide: List<Text> = [
 // All that's said about one view. `visible` runs from left to right.
 data Card { own: Size, camera: Camera, visible: List<Landmark>, reasons: List<Reason> }
 
-pub fn draw(puzzle: Puzzle, seed: Int) -> Text {
+pub fn draw(puzzle: Puzzle, seed: Int) -> Text uses nothing {
   scenery = Scenery(puzzle.village, seed)
   cameras = picture.cameras(puzzle, picture_size)
   stretches = stretch.find_all(puzzle.village)

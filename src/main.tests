@@ -23,6 +23,15 @@ test "the foot of a new sheet says how to make it again" with scenarios {
   })
 }
 
+test "the foot gives back any seed, however far out" with scenarios {
+  with_tool(() => {
+    seed = each(0, -1, Int.min_value(), Int.max_value())
+    result = run_command("--spots 3 --seed {seed}")
+    expect result.exit_code == 0
+    expect reader.parse(result.stdout).words().last() == "seed {seed} · level medium · 3 spots"
+  })
+}
+
 test "a wrong option is refused" with scenarios {
   with_tool(() => {
     result = run_command(each("--spots 2", "--spots 7", "--level tricky", "--seed x", "extra"))

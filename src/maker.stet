@@ -15,7 +15,7 @@ const spot_spacing = 1200
 
 const picks_per_village = 20
 
-pub fn make(seed: Int, level: Level, spot_count: SpotCount) -> Puzzle {
+pub fn make(seed: Int, level: Level, spot_count: SpotCount) -> Puzzle uses nothing {
   claim result.level == level and result.spots.size == spot_count
   claim not result.answers.is_sorted()
   claim result.village.landmarks.size == match level {

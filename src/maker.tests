@@ -50,6 +50,19 @@ test "a seed repeats its puzzle, and another seed doesn't" {
   expect make(7, :medium, 4).spots != make(8, :medium, 4).spots
 }
 
+fn outline_of(level: Level) -> Text {
+  made = make(1, level, 4)
+  "{made.answers} {made.spots.map(spot => (spot.x, spot.y))}"
+}
+
+// A teacher may make the key long after the sheet. If this fails, then keys that are made now won't
+// fit the sheets that are already printed.
+test outline_of {
+  :easy   => "[0, 2, 3, 1] [(3048, -7959), (8127, -1005), (5118, 7297), (-6960, 4026)]"
+  :medium => "[3, 1, 0, 2] [(-1002, -8357), (7793, -935), (-335, 8871), (-4874, 6203)]"
+  :hard   => "[0, 3, 2, 1] [(8283, -294), (8437, 1943), (7890, 4368), (6474, 6031)]"
+}
+
 test "every shuffle can come up, but for the one that changes nothing" {
   var rng = random.new(1), shuffles = Set<List<Size>>()
   for _ in 0..100 { shuffles.add(shuffled_answers(edit rng, 3)) }

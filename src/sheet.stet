@@ -21,7 +21,7 @@ table hint(level: Level) -> Str {
   :hard            => "Go by the order of the landmarks, from left to right. Look closely: some views differ by just one swapped pair."
 }
 
-pub fn draw(puzzle: Puzzle, seed: Int) -> Text {
+pub fn draw(puzzle: Puzzle, seed: Int) -> Text uses nothing {
   scenery = Scenery(puzzle.village, seed)
   title = "Where was I standing?"
   svg.page(title, [
