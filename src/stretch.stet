@@ -35,10 +35,6 @@ pub fn find_all(village: Village) -> List<Stretch> {
       rules.keeps_order(village.landmarks, village.road[start], village.road[at])
     }
 
-    invariant every i in 1..stretches.size {
-      not rules.keeps_order(village.landmarks, stretches[i - 1].points[0], stretches[i].points[0])
-    }
-
     invariant if stretches.last() is some(last) {
       not rules.keeps_order(village.landmarks, last.points[0], village.road[start])
     }

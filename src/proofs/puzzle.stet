@@ -1,4 +1,5 @@
-// Why counting is enough to find twins.
+// Why counting is enough to find twins: a swapped pair loses its order each way, so if just one
+// pair does, then no other pair can differ.
 part of puzzle
 
 proof fn one_count_is_one_swap(landmarks: [Landmark], here: Point, there: Point) {
@@ -28,9 +29,6 @@ proof fn only_one_is_lost(landmarks: [Landmark], here: Point, there: Point, i: I
     two_fit_in_count(landmarks, j, l, each => rules.loses_order(here, there, a, each))
     first = landmarks[i]
     two_fit_in_count(landmarks, j, j, each => rules.loses_order(here, there, first, each))
-    two_fit_in_sum(landmarks, i, k, left => {
-      landmarks.count(right => rules.loses_order(here, there, left, right))
-    })
   }
 }
 
@@ -39,14 +37,4 @@ proof fn two_fit_in_count(landmarks: [Landmark], i: Int, j: Int, passes: fn(Land
 
   claim if passes(landmarks[j]) { landmarks.count(passes) >= 1 }
   claim if i != j and passes(landmarks[i]) and passes(landmarks[j]) { landmarks.count(passes) >= 2 }
-}
-
-proof fn two_fit_in_sum(landmarks: [Landmark], i: Int, j: Int, term: fn(Landmark) -> Int) {
-  require 0 <= i < landmarks.size, 0 <= j < landmarks.size
-  require every each in landmarks { term(each) >= 0 }
-
-  claim term(landmarks[i]) <= landmarks.sum(term)
-  claim if i != j {
-    term(landmarks[i]) + term(landmarks[j]) <= landmarks.sum(term)
-  }
 }

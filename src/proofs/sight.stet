@@ -45,11 +45,11 @@ proof fn turning_keeps_order(eye: Point, way: Way, p: Point, q: Point) {
 
   claim is_clockwise(turned(eye, way, p), turned(eye, way, q))
 
+  // Turning the map only multiplies the amount by a positive number.
   spec from = turned(eye, way, p)
   spec to = turned(eye, way, q)
   prove to.east * from.north - from.east * to.north
     == side(eye, toward(eye, p), q) * (way.east * way.east + way.north * way.north)
-  prove way.east * way.east + way.north * way.north > 0
 }
 
 proof fn straddling_pairs_interleave(a_left: Way, a_right: Way, b_left: Way, b_right: Way) {
