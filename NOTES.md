@@ -26,8 +26,10 @@
 - The middles of two visible landmarks are at least 2° apart in a view.
 - Stretches are found at the road's points, which are about 1.5 m apart, so a shorter one may be
   missed.
+- On the key, a short orange stretch may be wholly under its spot's letter.
 - Spots are at least 12 m apart, and are lettered in their order along the road.
-- The views are never in the letters' order, though one may fall in its own place.
+- A view may fall in its own letter's place, though they never all do.
+- A name on the map is nearer to its own landmark than to any other, if any side has room for that.
 - All the views on a page have one lens, and are seen from 4.5 m up.
 - Trees and hills are only scenery, and never stand in front of a landmark.
 - `--sheet` and `--key` replace files that exist. The sheet is written first. If both name one file,

@@ -24,23 +24,48 @@ An easy sheet with six spots can take a few seconds to find. The rest take under
 ## How sure it is
 **Checked on every run.** A search proposes a village and its spots, and they're checked before
 anything is drawn. It's proved that no puzzle can skip that check, and that in any which passes:
-- There's one view from each spot.
-- Each view matches its own spot and no other, going only by the landmarks that are in full view.
-- Any two spots are told apart by a pair that's in full view from both, and overlaps from neither.
-- On a hard sheet, each spot has a twin from which just one pair is swapped, with nothing hidden
-  from either.
+- No two landmarks are of one kind, and there's one view from each spot.
+- Every spot is on the road, and no two are in the same stretch of it.
+- Each view matches its own spot and no other, going only by the landmarks that are in full view. A
+  landmark is in full view if no sight line touches both it and a nearer building, or for a fence, a
+  nearer fence.
+- Any two spots are told apart by swapped pairs that are in full view from both, and overlap from
+  neither. There are at least three on an easy sheet, two on a medium one and one on a hard one.
+- On a hard sheet, each spot has a twin from which one pair is swapped and every other pair keeps its
+  order, with no landmark's middle hidden from either.
 
-**Proved.** The puzzle has the level and the number of spots that the search was asked for. The
-reasons that are worked out for the key rule out every other spot, each by a pair that really is
-swapped there and is in full view from both.
+**Proved.**
+- The puzzle has the level and the number of spots that the search was asked for, and its level's
+  number of landmarks. The views are never in the letters' order.
+- No view has the middle of more than one landmark hidden, and the landmarks that are worked out as
+  visible are just those whose middles aren't.
+- The stretches cover the road. Each has one order at all of its points, which differs from the next
+  stretch's.
+- The reasons that are worked out for the key rule out every other spot, each by a pair that really
+  is swapped there and is in full view from both.
 
-**Only tested.** Those proofs use the program's own geometry for what's hidden, what overlaps and how
-many pairs are swapped, and that's only tested. So are finding the stretches, that the search ends,
-that a seed repeats, and all of the drawing and wording. A separate reader in the tests solves
-finished sheets from their SVG alone, and checks the key's letters, reasons and lines against them.
-The counts of swapped pairs for easy and medium are checked on every run, with no proof.
+The claims take their words for sight from src/rules.stet, which calls none of the code that it
+judges.
+
+**Where the proofs stop.** They're about the plan of the village, and not the pages. Heights don't
+count, and of two landmarks, the nearer is the one whose middle is nearer. They don't say that the
+search ends, or that what it proposes passes the check. If that ever failed, the program would stop
+without drawing anything.
+
+**Only tested.**
+- The layout: the landmarks' shapes, that the nearer middle really is in front, and that the whole
+  village is ahead of you from anywhere on the road.
+- That the search finds a puzzle, that its spots are spaced out and lettered along the road, and that
+  a seed repeats.
+- The options, and saving the files.
+- The pages. A separate reader in the tests solves finished sheets from their SVG alone. It's also
+  used to check the headings, labels, legend, north arrows and scale bar, each picture's perspective
+  against the map, and the key's letters, numbers, lists, reasons, lines and stretches.
+
+No test judges how the pages look, or the fine detail of the buildings and the scenery.
 
 ## The code
 In src/, `village` lays out the place, `sight` says what's seen from where, `stretch` divides the
 road, `maker` searches, `puzzle` checks and `reason` explains. `sheet` and `key` lay out the pages,
-from the drawings in `map` and `picture`.
+from the drawings in `map` and `picture`. `rules` has the words for the claims, and src/proofs/ has
+their lemmas.
