@@ -38,6 +38,9 @@ fn main() -> u8 {
 type SameFile {}
 
 fn write_pages(options: Options, puzzle: Puzzle, seed: Int) {
+  // The answers are only drawn once their file is known not to be the sheet's.
+  claim before key.draw(_, _) { io.is_same_file returned false }
+
   io.save_or_print(options.sheet?.path(), add => add(sheet.draw(puzzle, seed)))
   key_file = options.key else return
 

@@ -1,10 +1,40 @@
 #!/bin/sh
-# Sends the sheet and the key to one file, which a simulated machine can't do by a redirection.
+# Sends the sheet and the key to one place, in ways that a simulated machine can't. The pupils' page
+# has to end up with just the sheet, however each of the two is named.
 set -eu
 
 "$PROGRAM" --seed 5 > sheet.svg
+ln -s page.svg link.svg
 
-code=0
-"$PROGRAM" --seed 5 --key page.svg > page.svg || code=$?
-cmp page.svg sheet.svg
-test $code = 2
+run() {
+  code=0
+  "$PROGRAM" --seed 5 "$@" 2> message || code=$?
+  echo $code > code
+}
+
+expect_only_the_sheet() {
+  echo "trying $1"
+  rm -f page.svg
+  eval "run $1"
+  cmp page.svg sheet.svg
+  test "$(cat code)" = 2
+  grep -q 'only the sheet' message
+}
+
+for key in page.svg ./page.svg link.svg; do
+  expect_only_the_sheet "--key $key --sheet page.svg"
+  expect_only_the_sheet "--key $key --sheet link.svg"
+done
+
+for sheet in '--sheet /dev/stdout' ''; do
+  for key in page.svg ./page.svg link.svg /dev/stdout; do
+    expect_only_the_sheet "$sheet --key $key > page.svg"
+    expect_only_the_sheet "$sheet --key $key >> page.svg"
+  done
+
+  expect_only_the_sheet "$sheet --key /dev/stdout | cat > page.svg"
+done
+
+# Two places are still fine, with either page on a pipe.
+"$PROGRAM" --seed 5 --key key.svg | cmp - sheet.svg
+"$PROGRAM" --seed 5 --sheet page.svg --key /dev/stdout | cmp - key.svg
