@@ -32,6 +32,6 @@
 - A name on the map is nearer to its own landmark than to any other, if any side has room for that.
 - All the views on a page have one lens, and are seen from 4.5 m up.
 - Trees and hills are only scenery, and never stand in front of a landmark.
-- `--sheet` and `--key` replace files that exist. The sheet is written first. If both name one file,
-  it keeps the sheet.
+- `--sheet` and `--key` replace files that exist. The sheet is written first. If the key's file is
+  the one that the sheet was saved or printed to, it keeps the sheet, and the exit code is 2.
 - The exit code is 1 if a page can't be written, and 2 for wrong options.

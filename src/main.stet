@@ -27,7 +27,7 @@ fn main() -> u8 {
   write_pages(options, puzzle, seed) catch e {
     return match e {
       SameFile(_) =>
-        io.report(2, "standing: --key and --sheet are one file, so only the sheet was saved")
+        io.report(2, "standing: the key and the sheet have one file, so only the sheet was saved")
       io.Error(reason) => io.report(1, "standing: {reason}")
     }
   }
@@ -44,10 +44,9 @@ fn write_pages(options: Options, puzzle: Puzzle, seed: Int) {
   io.save_or_print(options.sheet?.path(), add => add(sheet.draw(puzzle, seed)))
   key_file = options.key else return
 
-  // Two names can only be compared once the file exists. The answers must never replace the sheet.
-  if options.sheet is some(sheet_file) and io.is_same_file(sheet_file.path(), key_file.path()) {
-    fail SameFile {}
-  }
+  // Two names can only be compared once the file exists. A printed sheet may be in a file too.
+  sheet_path: Path = options.sheet?.path() else "/dev/stdout"
+  if io.is_same_file(sheet_path, key_file.path()) { fail SameFile {} }
 
   io.save_or_print(key_file.path(), add => add(key.draw(puzzle, seed)))
 }

@@ -76,7 +76,7 @@ test "the key never replaces the sheet" with scenarios {
   with_tool(() => {
     expect run_command("--seed 5 --sheet s.svg --key {each("s.svg", "./s.svg")}") == CommandResult {
       exit_code: 2,
-      stderr: "standing: --key and --sheet are one file, so only the sheet was saved\n",
+      stderr: "standing: the key and the sheet have one file, so only the sheet was saved\n",
     }
 
     expect run_command("--seed 5").stdout == read_file("s.svg")
