@@ -129,6 +129,13 @@ test "a card lists what's visible from left to right, and the rest as obscured" 
   })
 }
 
+test "a fence that's behind a tower and a barn is obscured, though there's a slit between them" {
+  set_time_limit(120s)
+  card = reader.parse(draw(maker.make(180, :medium, 6), 180)).all_named("card")[5]
+  expect card.words().has("rail fence: obscured")
+  expect not reader.list_of(card).any(((_, name)) => name == "rail_fence")
+}
+
 test "a number leads to the same landmark in the list, the picture and the map" (sample: Sample) {
   set_time_limit(120s)
   for_each_card(sample, (card, _, _) => {

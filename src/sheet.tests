@@ -73,6 +73,12 @@ test "only a hard sheet warns of twins, and only the others of a hidden landmark
   expect words.contains("One may be hidden") == (level != :hard)
 }
 
+test "a sheet with two landmarks out of sight in one view doesn't say that it's just one" {
+  set_time_limit(120s)
+  words = Sample { seed: 9089, level: :medium, spots: 6 }.sheet().words().join(" ")
+  expect not words.contains("One may be hidden")
+}
+
 // Whether the map's north arrow and scale bar put the place on paper at this point on the ground.
 fn shows_at(drawn: Node, place: reader.Place, point: Point) -> Bool {
   north = reader.north_of(drawn)
