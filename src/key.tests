@@ -129,6 +129,36 @@ test "a card lists what's visible from left to right, and the rest as obscured" 
   })
 }
 
+// A third has to show. The margins are for the lens, which widens things toward a picture's edges.
+fn expect_true_lists(sample: Sample) {
+  for_each_card(sample, (card, made, eye) => {
+    shares = reader.shares_shown(card.all_named("view")[0])
+    numbered = reader.list_of(card).map(((_, name)) => name)
+    for each in made.village.landmarks {
+      if numbered.has(each.kind.name) {
+        expect shares[each.kind.name] > 0.3
+      } else {
+        expect shares[each.kind.name] < 0.36 or sight.is_hidden(made.village.landmarks, eye, each)
+      }
+    }
+
+    // Each landmark has a row of its own.
+    rows = card.children.filter(node => node.line.contains(" font-size=\"2.50\""))
+    expect rows.size == shares.size
+    for i in 1..rows.size { expect rows[i].place().y - rows[i - 1].place().y > 2.5 }
+  })
+}
+
+test "a card numbers only the landmarks that show in its picture" (sample: Sample) {
+  set_time_limit(120s)
+  expect_true_lists(sample)
+}
+
+test "and does on the most crowded sheets" {
+  set_time_limit(120s)
+  expect_true_lists(Sample { seed: each(0..40), level: :medium, spots: 6 })
+}
+
 test "a fence that's behind a tower and a barn is obscured, though there's a slit between them" {
   set_time_limit(120s)
   card = reader.parse(draw(maker.make(180, :medium, 6), 180)).all_named("card")[5]

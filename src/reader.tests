@@ -206,6 +206,20 @@ pub fn figures(view: Node) -> List<Figure> {
   })
 }
 
+// Returns the share of each landmark's width that has no building painted over it.
+pub fn shares_shown(view: Node) -> Map<Text, F64> {
+  painted = figures(view)
+  var shares = Map<Text, F64>()
+  for i, figure in painted {
+    buildings = painted[i + 1..].filter(front => not front.name.ends_with("fence"))
+    xs = List.filled_by(200, n => figure.left + (figure.right - figure.left) * F64(n) / 199.0)
+    clear = xs.count(x => not buildings.any(front => front.left <= x <= front.right))
+    shares[figure.name] = F64(clear) / 200.0
+  }
+
+  shares
+}
+
 // Returns the pairs that a wary reader would trust: side by side, with no building painted over
 // any part of either.
 pub fn trusted_pairs(view: Node) -> List<(Text, Text)> {

@@ -73,10 +73,24 @@ test "only a hard sheet warns of twins, and only the others of a hidden landmark
   expect words.contains("One may be hidden") == (level != :hard)
 }
 
-test "a sheet with two landmarks out of sight in one view doesn't say that it's just one" {
+fn expect_true_warning(sample: Sample) {
+  page = sample.sheet()
+  words = page.words().join(" ")
+  for view in page.all_named("view") {
+    out_of_sight = reader.shares_shown(view).count((_, share) => share < 0.3)
+    if out_of_sight > 0 { expect words.contains("may be hidden") }
+    if out_of_sight > 1 { expect words.contains("Some may be hidden") }
+  }
+}
+
+test "no view hides more landmarks than the sheet warns of" (sample: Sample) {
   set_time_limit(120s)
-  words = Sample { seed: 9089, level: :medium, spots: 6 }.sheet().words().join(" ")
-  expect not words.contains("One may be hidden")
+  expect_true_warning(sample)
+}
+
+test "and none does where two are out of sight" {
+  set_time_limit(120s)
+  expect_true_warning(Sample { seed: each(9089, 1932), level: :medium, spots: 6 })
 }
 
 // Whether the map's north arrow and scale bar put the place on paper at this point on the ground.
