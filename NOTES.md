@@ -20,9 +20,11 @@
 ## Other rules
 - A village has at least one tower, one barn and one fence, and no two landmarks are alike.
 - A landmark is hidden if something nearer stands on the sight line to its middle, even if its top or
-  its edge shows. The key lists it as obscured. If only its edge is covered, it's listed in the order
-  but never used in a reason. Heights don't count.
-- A view has at most one hidden landmark, and none on a hard sheet.
+  its edge shows. Heights don't count.
+- The key lists a landmark as obscured if it's hidden, or if buildings cover over two thirds of its
+  width. If less is covered, it's listed in the order but never used in a reason.
+- A view has at most one hidden landmark, and none on a hard sheet. Another may be nearly out of
+  sight, in a slit between two buildings, so easy and medium sheets say that "some may be hidden".
 - The middles of two visible landmarks are at least 2° apart in a view.
 - Stretches are found at the road's points, which are about 1.5 m apart, so a shorter one may be
   missed.

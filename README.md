@@ -37,8 +37,9 @@ anything is drawn. It's proved that no puzzle can skip that check, and that in a
 **Proved.**
 - The puzzle has the level and the number of spots that the search was asked for, and its level's
   number of landmarks. The views are never in the letters' order.
-- No view has the middle of more than one landmark hidden, and the landmarks that are worked out as
-  visible are just those whose middles aren't.
+- No view has the middle of more than one landmark hidden. A landmark whose middle is clear may still
+  be nearly out of sight between two buildings. It's only tested that the key calls it obscured, and
+  that a hard sheet has none.
 - The stretches cover the road. Each has one order at all of its points, which differs from the next
   stretch's.
 - The reasons that are worked out for the key rule out every other spot, each by a pair that really

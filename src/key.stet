@@ -41,6 +41,7 @@ const guide: List<Text> = [
 data Card { own: Size, camera: Camera, visible: List<Landmark>, reasons: List<Reason> }
 
 pub fn draw(puzzle: Puzzle, seed: Int) -> Text uses nothing {
+  landmarks = puzzle.village.landmarks
   scenery = Scenery(puzzle.village, seed)
   cameras = picture.cameras(puzzle, picture_size)
   stretches = stretch.find_all(puzzle.village)
@@ -60,10 +61,12 @@ pub fn draw(puzzle: Puzzle, seed: Int) -> Text uses nothing {
   ]
 
   for view, own in puzzle.answers {
+    eye = puzzle.spots[own]
     card = Card {
       own,
       camera: cameras[own],
-      visible: sight.visible_order(puzzle.village.landmarks, puzzle.spots[own]),
+      visible: sight.visible_order(landmarks, eye)
+        .filter(each => not sight.is_mostly_covered(landmarks, eye, each)),
       reasons: reason.find_all(puzzle, own),
     }
 
@@ -75,7 +78,7 @@ pub fn draw(puzzle: Puzzle, seed: Int) -> Text uses nothing {
       ]),
       card.picture_tags(),
       card.draw_map(puzzle, stretches),
-      card.explain(puzzle.village.landmarks),
+      card.explain(landmarks),
     ])
     parts.push(
       svg.moved(vec2(12.0, 30.0) + card_step.times(vec2(F64(view % 2), F64(view / 2))), drawn)
@@ -225,6 +228,7 @@ fn Card.explain(self, landmarks: [Landmark]) -> Html {
 
   for hidden in landmarks.filter(landmark => not @visible.has(landmark)) {
     parts.push(svg.text(at, "{hidden.kind.title}: obscured", Font { ..font, color: svg.faint_ink }))
+    at.y += 3.3
   }
 
   at.y = picture_size.y + 7.5

@@ -117,7 +117,10 @@ test "a card lists what's visible from left to right, and the rest as obscured" 
   set_time_limit(120s)
   for_each_card(sample, (card, made, eye) => {
     landmarks = made.village.landmarks
-    hidden = landmarks.filter(each => sight.is_hidden(landmarks, eye, each))
+    hidden = landmarks.filter(each => {
+      sight.is_hidden(landmarks, eye, each) or sight.is_mostly_covered(landmarks, eye, each)
+    })
+
     expect card.words().filter(line => line.contains("obscured"))
       == hidden.map(each => "{each.kind.title}: obscured")
 
@@ -157,6 +160,11 @@ test "a card numbers only the landmarks that show in its picture" (sample: Sampl
 test "and does on the most crowded sheets" {
   set_time_limit(120s)
   expect_true_lists(Sample { seed: each(0..40), level: :medium, spots: 6 })
+}
+
+test "and does where two are obscured in one view" {
+  set_time_limit(120s)
+  expect_true_lists(Sample { seed: 9089, level: :medium, spots: 6 })
 }
 
 test "a fence that's behind a tower and a barn is obscured, though there's a slit between them" {

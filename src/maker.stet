@@ -24,7 +24,7 @@ pub fn make(seed: Int, level: Level, spot_count: SpotCount) -> Puzzle uses nothi
     :hard => 6
   }
 
-  // The sheet tells its reader that one landmark may be hidden.
+  // No view is a jumble of landmarks that stand behind each other.
   claim every spot in result.spots { rules.obscured_count(result.village.landmarks, spot) <= 1 }
 
   var rng = random.new(seed)

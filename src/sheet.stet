@@ -17,7 +17,7 @@ const map_size = 124.0
 const task = "I stopped at each lettered spot on the road, and drew the village. Write each spot's letter beside its view."
 
 table hint(level: Level) -> Str {
-  :easy or :medium => "Go by the order of the landmarks, from left to right. One may be hidden, but you can do without it."
+  :easy or :medium => "Go by the order of the landmarks, from left to right. Some may be hidden, but you can do without them."
   :hard            => "Go by the order of the landmarks, from left to right. Look closely: some views differ by just one swapped pair."
 }
 

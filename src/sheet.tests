@@ -70,7 +70,7 @@ test "only a hard sheet warns of twins, and only the others of a hidden landmark
   level = each(Level.all)
   words = Sample { seed: 1, level, spots: 3 }.sheet().words().join(" ")
   expect words.contains("just one swapped pair") == (level == :hard)
-  expect words.contains("One may be hidden") == (level != :hard)
+  expect words.contains("Some may be hidden") == (level != :hard)
 }
 
 fn expect_true_warning(sample: Sample) {

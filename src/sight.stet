@@ -1,7 +1,7 @@
 // What a traveler can see from a place on the map, and what tells two places apart.
 part proofs/sight
 
-import ./geometry { Point, is_left_of }
+import ./geometry { Point, angle_between, is_left_of }
 import ./landmark { Landmark }
 import ./rules { Way, meets, side, toward }
 
@@ -43,6 +43,36 @@ pub fn is_hidden(landmarks: [Landmark], eye: Point, landmark: Landmark) -> Bool 
       and not other.corners.all(corner => is_left_of(eye, corner, landmark.middle))
       and not other.corners.all(corner => is_left_of(eye, landmark.middle, corner))
   })
+}
+
+// Whether buildings stand in front of more than two thirds of the landmark's width. Its middle may
+// still be in a slit between two of them.
+pub fn is_mostly_covered(landmarks: [Landmark], eye: Point, landmark: Landmark) -> Bool {
+  own = span(eye, landmark.middle, landmark)
+  fronts = landmarks
+    .filter(other => other.kind.family != :fence and can_hide(eye, other, landmark))
+    .map(other => span(eye, landmark.middle, other))
+
+  var covered = 0.0, reached = own.left
+  for front in fronts.sorted_by(each => each.left) {
+    covered += max(min(front.right, own.right) - max(front.left, reached), 0.0)
+    reached = max(reached, front.right)
+  }
+
+  covered > (own.right - own.left) * 2.0 / 3.0
+}
+
+// A landmark's two edges, in radians to the right of where you're looking.
+data Span { left: F64, right: F64 }
+
+fn span(eye: Point, ahead: Point, landmark: Landmark) -> Span {
+  var edges = Span { left: F64.infinity(), right: -F64.infinity() }
+  for corner in landmark.corners {
+    bearing = angle_between(eye, ahead, corner)
+    edges = Span { left: min(edges.left, bearing), right: max(edges.right, bearing) }
+  }
+
+  edges
 }
 
 // Returns the landmarks that aren't hidden, from left to right.

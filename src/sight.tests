@@ -47,6 +47,18 @@ test "a landmark with only its edge hidden is visible, but is no clue" {
   expect clue_kinds(clipped, south, north) == [(:church_tower, :red_barn)]
 }
 
+test "a landmark in a slit between two buildings is mostly covered, though it isn't hidden" {
+  fence = at(:rail_fence, 0, 40)
+  left = at(:clock_tower, -3, -2)
+  slit = [fence, left, at(:church_tower, 3, -17)]
+  expect not is_hidden(slit, south, fence) and is_mostly_covered(slit, south, fence)
+  expect not is_mostly_covered(slit, north, fence)
+
+  // Two buildings on one side only cover it once, and you can see over a fence.
+  expect not is_mostly_covered([fence, left, at(:church_tower, -3, -22)], south, fence)
+  expect not is_mostly_covered([fence, at(:picket_fence, 0, -20)], south, fence)
+}
+
 test "two landmarks that overlap are no clue, though neither is hidden" {
   overlapping = [at(:rail_fence, 0, -20), at(:red_barn, 3, 20)]
   expect swap_count(overlapping, south, meters(80, 80)) == 0
