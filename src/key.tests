@@ -256,6 +256,36 @@ test "ticks divide the road into stretches, and only the view's own is orange" (
   })
 }
 
+// Returns the places along both edges of a card's orange line that show on its map.
+fn orange_in_sight(card: Node) -> List<Xy> {
+  card_map = card.all_named("map")[0]
+  [line] = card_map.all_tagged("polyline").filter(each => each.attribute("stroke") == "#ffb020")
+    else panic("one orange line")
+
+  points = line.points()
+  var edges = List<Xy>()
+  for i in 1..points.size {
+    across = (points[i] - points[i - 1]).normalize_or_zero().perpendicular()
+    for side in [-0.5, 0.5] {
+      edges.push(
+        points[i].mix(points[i - 1], 0.5) + across.scale(side * line.number("stroke-width"))
+      )
+    }
+  }
+
+  discs = card_map.all_tagged("circle")
+  edges.filter(place => {
+    [place.x, place.y].all(at => 0.3 < at < card_map.extent().x - 0.3)
+      and discs.all(disc => (place - disc.place()).length() > disc.number("r") + 0.3)
+  })
+}
+
+test "a stretch that's shorter than its spot's letter still shows" {
+  set_time_limit(120s)
+  card = reader.parse(draw(maker.make(1, :medium, 6), 1)).all_named("card")[1]
+  expect not orange_in_sight(card).is_empty()
+}
+
 test "a reason shares a color with its dashed line and the spots that it rules out" (
   sample: Sample,
 ) {
