@@ -280,6 +280,11 @@ fn orange_in_sight(card: Node) -> List<Xy> {
   })
 }
 
+test "every map shows some of its orange stretch" (sample: Sample) {
+  set_time_limit(120s)
+  for_each_card(sample, (card, _, _) => { expect not orange_in_sight(card).is_empty() })
+}
+
 test "a stretch that's shorter than its spot's letter still shows" {
   set_time_limit(120s)
   card = reader.parse(draw(maker.make(1, :medium, 6), 1)).all_named("card")[1]
