@@ -28,7 +28,6 @@
 - The middles of two visible landmarks are at least 2° apart in a view.
 - Stretches are found at the road's points, which are about 1.5 m apart, so a shorter one may be
   missed.
-- On the key, a short orange stretch may be wholly under its spot's letter.
 - Spots are at least 12 m apart, and are lettered in their order along the road.
 - A view may fall in its own letter's place, though they never all do.
 - A name on the map is nearer to its own landmark than to any other, if any side has room for that.

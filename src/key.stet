@@ -155,26 +155,24 @@ fn Card.draw_map(self, puzzle: Puzzle, stretches: [Stretch]) -> Html {
   svg.frame("map", vec2(0.0, picture_size.y + 4.4), vec2(map_size, map_size), parts)
 }
 
+// The view's own stretch runs from tick to tick, and is wider than its spot's letter, so that even
+// the shortest shows.
 fn draw_stretches(chart: Chart, stretches: [Stretch], eye: Point) -> Html {
-  var parts = List<Html>()
-  for i, stretch in stretches {
-    places = stretch.points.map(point => chart.place(point))
-    if stretch.points.has(eye) {
-      parts.push(svg.line(places, Paint { stroke: stretch_color, width: 1.4 }))
-    }
+  runs = stretches.map(stretch => stretch.points.map(point => chart.place(point)))
+  own = stretches.find_where(stretch => stretch.points.has(eye)) else panic("a spot is on the road")
 
-    if i > 0 {
-      before = chart.place(stretches[i - 1].points.last() else panic("a stretch has a point"))
-      middle = before.mix(places[0], 0.5)
-      across = (places[0] - before).normalize_or_zero().perpendicular().scale(0.9)
-      parts.push(svg.line([middle - across, middle + across], Paint {
-        stroke: svg.faint_ink,
-        width: 0.15,
-      }))
-    }
+  var band = copy runs[own], ticks = List<Html>()
+  for i in 1..runs.size {
+    before = runs[i - 1].last() else panic("a stretch has a point")
+    cut = before.mix(runs[i][0], 0.5)
+    if i == own { band.insert(0, cut) }
+    if i == own + 1 { band.push(cut) }
+
+    across = (runs[i][0] - before).normalize_or_zero().perpendicular().scale(0.9)
+    ticks.push(svg.line([cut - across, cut + across], Paint { stroke: svg.faint_ink, width: 0.15 }))
   }
 
-  Html.join(parts)
+  Html.join([svg.line(band, Paint { stroke: stretch_color, width: 6.0 })] + ticks)
 }
 
 // Each line runs through its landmark, to a numbered tag that's beyond the village and clear of

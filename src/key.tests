@@ -241,7 +241,13 @@ test "ticks divide the road into stretches, and only the view's own is orange" (
     for i, each in stretches {
       end = start + each.points.size
       if each.points.has(eye) {
-        expect orange == [copy road[start..end]] and orange[0].has(own_spot(card))
+        // It runs on to the tick at each end, unless the road ends there.
+        var expected = copy road[start..end]
+        if i > 0 { expected.insert(0, reader.middle_of(ticks[i - 1].points())) }
+        if i < ticks.size { expected.push(reader.middle_of(ticks[i].points())) }
+
+        expect orange[0].size == expected.size and orange[0].has(own_spot(card))
+        for n, place in orange[0] { expect (place - expected[n]).length() < 0.02 }
       }
 
       if i > 0 {
