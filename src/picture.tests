@@ -94,3 +94,18 @@ test "no scenery is painted over a landmark" {
     expect view.children.last_items(8)[..7].all(node => node.name() != "")
   }
 }
+
+fn is_road(node: Node) -> Bool { node.attribute("fill") == "#f6e7c3" }
+
+test "the road isn't painted across a tree's crown" {
+  set_time_limit(120s)
+  page = reader.parse(sheet.draw(maker.make(566, :hard, 6), 566))
+  for view in page.all_named("view") {
+    for i, crown in view.children {
+      if not crown.line.starts_with("<circle ") { continue }
+      for road in view.children[i..].filter(node => is_road(node)) {
+        expect reader.distance_to_line(road.points(), crown.place()) > crown.number("r")
+      }
+    }
+  }
+}
