@@ -109,3 +109,24 @@ test "the road isn't painted across a tree's crown" {
     }
   }
 }
+
+// Whatever stands up hides the ground behind it. A tree is a trunk and then a crown.
+test "the ground is painted first, and no tree is in front of a landmark" (sample: Sample) {
+  set_time_limit(120s)
+  for view in reader.parse(sheet.draw(sample.puzzle(), sample.seed)).all_named("view") {
+    var has_stood_up = false
+    for i, node in view.children[..view.children.size - 1] {
+      is_flat = node.line.starts_with("<rect ") or node.line.starts_with("<polygon ")
+      expect not (is_flat and has_stood_up)
+      has_stood_up = not is_flat
+      if not node.line.starts_with("<circle ") { continue }
+
+      foot = view.children[i - 1].points()[0]
+      radius = node.number("r")
+      crown = reader.Figure { name: "tree", left: foot.x - radius, right: foot.x + radius }
+      for figure in reader.figures(view).filter(each => each.overlaps(crown)) {
+        expect foot.y < most(view.all_named(figure.name)[0].corners().map(corner => corner.y))
+      }
+    }
+  }
+}
