@@ -61,8 +61,8 @@ pub fn draw(village: Village, scenery: Scenery, camera: Camera, size: Xy) -> Htm
     draw_hills(scenery, 0, camera, Paint { fill: hex("#d0e2e6") }),
     draw_hills(scenery, 1, camera, Paint { fill: hex("#cfe2c8") }),
     svg.rectangle(ground, size - ground, Paint { fill: palette.grass }),
-    draw_trees(scenery.trees, camera),
     draw_road(village.road, camera),
+    draw_trees(scenery.trees, camera),
     Html.join(far_to_near.map(each => camera.draw(each))),
   ])
 }
