@@ -103,9 +103,10 @@ test "the road isn't painted across a tree's crown" {
   for view in page.all_named("view") {
     for i, crown in view.children {
       if not crown.line.starts_with("<circle ") { continue }
-      for road in view.children[i..].filter(node => is_road(node)) {
-        expect reader.distance_to_line(road.points(), crown.place()) > crown.number("r")
-      }
+      painted_later = view.children[i..].filter(node => is_road(node))
+      expect painted_later.all(road => {
+        reader.distance_to_line(road.points(), crown.place()) > crown.number("r")
+      })
     }
   }
 }
