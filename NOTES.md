@@ -8,6 +8,14 @@
   it's seen end on. A fence isn't a building, so it can only hide another fence.
 - **Must every two views of a hard sheet differ by one swap?** Three orders can't all be one swap
   from each other. So each view has at least one twin that's one swap away.
+- **Should heights decide what's hidden?** Here they don't, so the key may call a landmark obscured
+  that you can see over the top of another. On 1 default key in 20, it's a fence in plain sight, as in
+  view 1 of seed 3. No answer depends on it. Counting heights in the search would change the seeds'
+  puzzles.
+- **Should a view with two landmarks out of sight be refused?** About 1 default sheet in 500 has one,
+  such as view 3 of seed 9089. It can still be solved, so it's kept. Refusing it would give those
+  seeds new puzzles, whose keys wouldn't fit sheets that are already printed.
+- **Is A4 the only paper?** Here it is. On US Letter, Chromium prints a sheet on two pages.
 
 ## Rules that must always hold
 1. Each view matches exactly one lettered spot, by the order of its visible landmarks alone.
@@ -26,8 +34,8 @@
 - A view has at most one hidden landmark, and none on a hard sheet. Another may be nearly out of
   sight, in a slit between two buildings, so easy and medium sheets say that "some may be hidden".
 - The middles of two visible landmarks are at least 2° apart in a view.
-- Stretches are found at the road's points, which are about 1.5 m apart, so a shorter one may be
-  missed.
+- Stretches are found at the road's points, so one that fits between two of them has no ticks of its
+  own. They're about 1.5 m apart, and further where the road swings away.
 - Spots are at least 12 m apart, and are lettered in their order along the road.
 - A view may fall in its own letter's place, though they never all do.
 - A name on the map is nearer to its own landmark than to any other, if any side has room for that.

@@ -58,7 +58,7 @@ without drawing anything.
   village is ahead of you from anywhere on the road.
 - That the search finds a puzzle, that its spots are spaced out and lettered along the road, and that
   a seed repeats.
-- The options, and saving the files.
+- The options, saving the files, and that the key never replaces the sheet.
 - The pages. A separate reader in the tests solves finished sheets from their SVG alone. It's also
   used to check the headings, labels, legend, north arrows and scale bar, each picture's perspective
   against the map, and the key's letters, numbers, lists, reasons, lines and stretches.
