@@ -1,21 +1,14 @@
 # Notes
 
 ## Open questions about the spec
-- **Which way does the traveler look?** The spec doesn't say. Here the road bends round the village,
-  and every view looks in at it, with all the landmarks inside the frame. So the order depends only
-  on where you stand. A road between the buildings would need a heading for each spot.
-- **Are fences landmarks?** Here they are. Each one encloses a plot, so that it can't vanish when
-  it's seen end on. A fence isn't a building, so it can only hide another fence.
-- **Must every two views of a hard sheet differ by one swap?** Three orders can't all be one swap
-  from each other. So each view has at least one twin that's one swap away.
-- **Should heights decide what's hidden?** Here they don't, so the key may call a landmark obscured
-  that you can see over the top of another. On 1 default key in 20, it's a fence in plain sight, as in
-  view 1 of seed 3. No answer depends on it. Counting heights in the search would change the seeds'
-  puzzles.
-- **Should a view with two landmarks out of sight be refused?** About 1 default sheet in 500 has one,
-  such as view 3 of seed 9089. It can still be solved, so it's kept. Refusing it would give those
-  seeds new puzzles, whose keys wouldn't fit sheets that are already printed.
-- **Is A4 the only paper?** Here it is. On US Letter, Chromium prints a sheet on two pages.
+- **Should copying fail across levels too?** Here it only has to fail between the variants of one
+  level. Two levels have different pictures, but their letters can agree: with seed 13 and 3 spots,
+  medium and hard are both B C A in variant 1. The ticket's own cases call for that.
+- **What's a character in a name?** Here it's one that a person sees, so é is one however it's stored.
+- **Is a list that isn't UTF-8 unreadable, or does it have a bad line?** Here it has a bad line, so
+  the message can say where, and the exit code is 2.
+- **May the marking list share the key's file?** Here it may not, since one would spoil or replace
+  the other. The key is kept, and the exit code is 2.
 
 ## Rules that must always hold
 1. Each view matches exactly one lettered spot, by the order of its visible landmarks alone.
@@ -23,9 +16,16 @@
 3. On a hard sheet, every view has a twin that differs from it by only one swapped pair.
 4. A picture shows what I'd really see from its spot on the map.
 5. The key gives the right letters, and its sight lines rule out every other spot.
-6. The same seed and options give the same sheet and key.
+6. The same seed and options give the same sheet and key. A variant is the same whoever is listed,
+   and however many variants are asked for.
+7. If I copy from another variant of my level, by view number or by picture, I get none right.
+8. Rules 1 to 5 hold for every pupil's sheet, and the marking list gives its true answers.
+9. Without `--class`, `--variant` or `--answers`, a seed's sheet and key are byte for byte what they
+   were before there were variants.
 
 ## Other rules
+- The road bends round the village, and every view looks in at it, with all the landmarks in frame.
+- A fence is a landmark, and encloses a plot. It isn't a building, so it can only hide another fence.
 - A village has at least one tower, one barn and one fence, and no two landmarks are alike.
 - A landmark is hidden if something nearer stands on the sight line to its middle, even if its top or
   its edge shows. Heights don't count.
@@ -36,11 +36,22 @@
 - The middles of two visible landmarks are at least 2° apart in a view.
 - Stretches are found at the road's points, so one that fits between two of them has no ticks of its
   own. They're about 1.5 m apart, and further where the road swings away.
-- Spots are at least 12 m apart, and are lettered in their order along the road.
-- A view may fall in its own letter's place, though they never all do.
+- Spots are at least 12 m apart, and variant 1 letters them in their order along the road.
+- A view may fall in its own letter's place, though they never all do, in any variant.
+- Between two variants of a level, no picture has the same number or the same letter, and no view
+  number has the same answer.
 - A name on the map is nearer to its own landmark than to any other, if any side has room for that.
 - All the views on a page have one lens, and are seen from 4.5 m up.
 - Trees and hills are only scenery, and never stand in front of a landmark.
+- A single SVG page is A4. A class's pages are a little smaller, so that they fit US Letter too.
+- In a class list, tabs and no-break spaces round a name or a level count as spaces. A level is in
+  lower case, and a colon with no level after it makes a bad line.
+- A bad line is reported even if the list also has too many pupils.
+- A long name is set smaller to fit its line, and is never cut short.
 - `--sheet` and `--key` replace files that exist. The sheet is written first. If the key's file is
   the one that the sheet was saved or printed to, it keeps the sheet, and the exit code is 2.
-- The exit code is 1 if a page can't be written, and 2 for wrong options.
+- The marking list is printed last. If it would land in the sheet's file or the key's, both pages
+  are still saved, the list isn't printed, and the exit code is 2.
+- The exit code is 1 if a page can't be written or the class list can't be read. It's 2 for wrong
+  options, a wrong list, or a `--sheet` or `--key` that leads to the list's own file. Nothing is
+  written until the options and the list are known to be good.
