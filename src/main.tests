@@ -1,4 +1,6 @@
 // These tests run the real main on a simulated machine.
+import codec
+import sha256
 import server/scenarios { CommandResult, read_file, run_command }
 import ./reader
 
@@ -89,5 +91,25 @@ test "a key that can't be saved is reported" with scenarios {
       exit_code: 1,
       stderr: "standing: \"missing/k.svg\": no such file or folder\n",
     }
+  })
+}
+
+fn fingerprints(options: Str) -> Text {
+  expect run_command("{options} --sheet s.svg --key k.svg") == CommandResult {}
+  ["s.svg", "k.svg"]
+    .map(name => {
+      codec.hex(sha256.sha256(read_file(name) else panic("it wasn't saved"))[..6])
+    })
+    .join(" ")
+}
+
+// These were taken from the program before it had variants.
+test "a seed's sheet and key keep their bytes" with scenarios {
+  with_tool(() => {
+    expect fingerprints("--seed 3") == "f207c102831a fdc5d52aad00"
+    expect fingerprints("--seed 13 --level easy --spots 3") == "cf5e6e094fdc 3e4f40a5fd3f"
+    expect fingerprints("--seed 7 --level hard --spots 4") == "4e3333cb2741 a9cc474601de"
+    expect fingerprints("--seed=-1 --level easy --spots 5") == "c0d42bacce2e 34b1f0bffc05"
+    expect fingerprints("--seed 9089 --level hard") == "c2814250c636 b22c3f9b34a1"
   })
 }
