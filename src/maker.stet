@@ -17,7 +17,7 @@ const picks_per_village = 20
 
 pub fn make(seed: Int, level: Level, spot_count: SpotCount) -> Puzzle uses nothing {
   claim result.level == level and result.spots.size == spot_count
-  claim not result.answers.is_sorted()
+  claim result.variant == 1 and not result.answers.is_sorted()
   claim result.village.landmarks.size == match level {
     :easy => 5
     :medium => 7

@@ -15,12 +15,15 @@ pub table Level | landmark_count: LandmarkCount | least_clues: Int {
   hard          | 6                             | 1
 }
 
+pub type VariantNumber = Int where 1 <= it <= 4
+
 // `spots` are lettered from A. View number n is drawn from `spots[answers[n - 1]]`.
 pub type Puzzle {
   pub readonly village: Village,
   pub readonly level: Level,
   pub readonly spots: List<Point>,
   pub readonly answers: List<Size>,
+  pub readonly variant: VariantNumber,
 }
   // No landmark can be taken for another.
   claim rules.are_all_different(@village.landmarks)
@@ -102,9 +105,11 @@ pub fn Puzzle.of(
   level: Level,
   take spots: List<Point>,
   take answers: List<Size>,
+  variant: VariantNumber = 1,
 ) -> Puzzle? {
   claim if result is some(made) { made.level == level and made.spots == old spots }
   claim if result is some(made) { made.village == old village and made.answers == old answers }
+  claim if result is some(made) { made.variant == variant }
 
   for i, landmark in village.landmarks {
     if village.landmarks[..i].any(earlier => earlier.kind == landmark.kind) { return none }
@@ -125,7 +130,7 @@ pub fn Puzzle.of(
     }
   }
 
-  Puzzle { village, level, spots, answers }
+  Puzzle { village, level, spots, answers, variant }
 }
 
 // Each spot is in one of the road's stretches, and shares it with no other spot.

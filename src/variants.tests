@@ -1,0 +1,80 @@
+import ./maker
+import ./map
+import ./puzzle { Level }
+import ./reader
+import ./samples { Sample }
+import ./sheet
+
+fn orders_of(count: Size) -> List<List<Size>> {
+  var orders: List<List<Size>> = [[]]
+  for next in 0..count {
+    orders =
+      orders.flat_map(order => List.filled_by(next + 1, at => order[..at] + [next] + order[at..]))
+  }
+
+  orders
+}
+
+// The shuffles depend on nothing but the first variant's answers, so this tries every case.
+test "whatever the answers are, there are enough variants, and no two have anything alike" {
+  set_time_limit(120s)
+  (spots, wanted, order_count) = each((3, 2, 6), (4, 3, 24), (5, 4, 120), (6, 4, 720))
+  made = maker.make(3, :medium, spots)
+  orders = orders_of(spots)
+  expect Set.of(orders).size == order_count
+
+  for answers in orders.filter(order => not order.is_sorted()) {
+    first = Puzzle.of(made.village, :medium, made.spots, answers) else panic("it's fair")
+    found = all_of(first)
+    expect found.size == wanted and found[0] == first
+    expect not found.any(one => one.answers.is_sorted())
+    for i in 0..spots {
+      expect Set.of(found.map(one => one.answers[i])).size == wanted
+      expect Set.of(found.map(one => one.spots[i])).size == wanted
+      expect Set.of(found.map(one => one.spots[one.answers[i]])).size == wanted
+    }
+  }
+}
+
+test "on paper, variants have one set of pictures, each with a new number and letter" (
+  sample: Sample,
+) {
+  set_time_limit(120s)
+  found = all_of(sample.puzzle())
+  var numbers = Map<List<Text>, Set<Int>>(), letters = Map<List<Text>, Set<Text>>()
+  var answers = Set<Text>()
+  for one in found {
+    page = reader.parse(sheet.draw(one, sample.seed))
+    for view, answer in reader.solve(page) {
+      expect answer == "{view + 1}: {["A", "B", "C", "D", "E", "F"][one.answers[view]]}"
+      answers.add(answer)
+
+      picture = page.all_named("view")[view].all_tagged("polygon").map(node => node.line)
+      numbers.get_or_insert(picture, Set()).add(view)
+      letters.get_or_insert(picture, Set()).add(answer.last_bytes(1))
+    }
+  }
+
+  expect numbers.size == sample.spots and answers.size == sample.spots * found.size
+  expect numbers.all((_, seen) => seen.size == found.size)
+  expect letters.all((_, seen) => seen.size == found.size)
+}
+
+// Gives each variant's answers, and then the first variant's letter for each of its spots.
+fn outline_of(spots: maker.SpotCount) -> Text {
+  first = maker.make(3, :medium, spots)
+  all_of(first)
+    .map(one => {
+      places = one.spots.filter_map(spot => first.spots.find(spot))
+      "{one.answers.map(i => map.letter(i)).join("")}/{places.map(i => map.letter(i)).join("")}"
+    })
+    .join(" ")
+}
+
+// If this fails, then keys that are made now won't fit the variants that are already printed.
+test outline_of {
+  3 => "ACB/ABC BAC/BCA"
+  4 => "ABDC/ABCD DCAB/CDAB CDBA/BADC"
+  5 => "ABCED/ABCDE CEDAB/DABEC DABCE/EDACB BCEDA/CEDBA"
+  6 => "AFBCED/ABCDEF EBCDAF/DCEAFB FDAECB/FABEDC BCFADE/BEAFCD"
+}
