@@ -2,6 +2,7 @@ import ./maker
 import ./puzzle { Level }
 import ./reader { Node, Plan }
 import ./samples { Sample }
+import ./variants
 
 // Returns the landmark that's named between two phrases, as the SVG names its group.
 fn named(line: Str, before: Str, after: Str) -> Text {
@@ -15,12 +16,15 @@ fn passes_through(group: Node, place: Xy) -> Bool {
 }
 
 fn expect_true_key(seed: Int, level: Level, count: maker.SpotCount) {
-  made = maker.make(seed, level, count)
+  for made in variants.all_of(maker.make(seed, level, count)) { expect_true_variant(made, seed) }
+}
+
+fn expect_true_variant(made: Puzzle, seed: Int) {
   sheet_page = reader.parse(sheet.draw(made, seed))
   sheet_plan = Plan(sheet_page.all_named("map")[0])
   key_page = reader.parse(draw(made, seed))
   cards = key_page.all_named("card")
-  expect cards.size == count
+  expect cards.size == made.spots.size
 
   var answers = List<Text>()
   for i, view in sheet_page.all_named("view") {

@@ -3,17 +3,19 @@ import cli
 import io
 import ./key
 import ./maker { SpotCount }
-import ./puzzle { Level, Puzzle }
+import ./puzzle { Level, Puzzle, VariantNumber }
 import ./sheet
+import ./variants
 
 // Draws a village from several spots along its road, as a puzzle: which view is from which spot?
 data Options {
-  seed: Int?,              // repeats a puzzle; without it, you get a new one
-  level: Level = :medium,  // how alike the views are
-  spots: SpotCount = 6,    // how many spots and views
-  sheet: cli.File?,        // where to save the sheet, as SVG; without it, the sheet is printed
-  key: cli.File?,          // where to save the answer key, as SVG
-}
+  seed: Int?,               // repeats a puzzle; without it, you get a new one
+  level: Level = :medium,   // how alike the views are
+  spots: SpotCount = 6,     // how many spots and views
+  variant: VariantNumber?,  // which lettering and numbering to use; the first by default
+  sheet: cli.File?,         // where to save the sheet, as SVG; without it, the sheet is printed
+  key: cli.File?,           // where to save the answer key, as SVG
+} where (variant else 1) < spots, "--variant must be less than the number of spots"
 
 Options is cli.Cli { level as "--level" }
 
@@ -22,7 +24,8 @@ fn main() -> u8 {
 
   // A new seed is short, since a teacher may type it in again from the foot of the page.
   seed = options.seed else Random.below(1_000_000)
-  puzzle = maker.make(seed, options.level, options.spots)
+  first = maker.make(seed, options.level, options.spots)
+  puzzle = variants.all_of(first)[(options.variant else 1) - 1]
 
   write_pages(options, puzzle, seed) catch e {
     return match e {

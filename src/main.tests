@@ -113,3 +113,33 @@ test "a seed's sheet and key keep their bytes" with scenarios {
     expect fingerprints("--seed 9089 --level hard") == "c2814250c636 b22c3f9b34a1"
   })
 }
+
+test "variant 1 is the plain sheet" with scenarios {
+  with_tool(() => {
+    expect fingerprints("--seed 3 --variant 1") == fingerprints("--seed 3")
+  })
+}
+
+test "a later variant has its own key, and the foot of both says which it is" with scenarios {
+  with_tool(() => {
+    (variant, answers) = each((2, "EBCDAF"), (3, "FDAECB"), (4, "BCFADE"))
+    sheet_page = reader.parse(run_command("--seed 3 --variant {variant} --key k.svg").stdout)
+    key_words = reader.parse(read_file("k.svg") else panic("no key")).words()
+    expect reader.solve(sheet_page).map(answer => answer.last_bytes(1)).join("") == answers
+    expect key_words.has(reader.solve(sheet_page).join(" · "))
+    expect sheet_page.words().last() == "seed 3 · level medium · 6 spots · variant {variant}"
+    expect key_words.last() == sheet_page.words().last()
+  })
+}
+
+test "a variant is from 1 to 4, and less than the number of spots" with scenarios {
+  with_tool(() => {
+    spots = each(3..=6)
+    variant = each(0..=5)
+    result = run_command("--seed 3 --spots {spots} --variant {variant} --sheet s.svg")
+    is_allowed = 1 <= variant <= 4 and variant < spots
+    expect result.exit_code == if is_allowed { 0 } else { 2 }
+    expect result.stderr.contains("--variant") == not is_allowed
+    expect (read_file("s.svg") is not none) == is_allowed
+  })
+}

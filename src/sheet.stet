@@ -119,6 +119,7 @@ fn views(puzzle: Puzzle, scenery: Scenery) -> Html {
 
 // Gives the options that make this puzzle again.
 pub fn footer(puzzle: Puzzle, seed: Int) -> Html {
-  options = "seed {seed} · level {puzzle.level.name} · {puzzle.spots.size} spots"
+  var options = "seed {seed} · level {puzzle.level.name} · {puzzle.spots.size} spots"
+  if puzzle.variant > 1 { options.add(" · variant {puzzle.variant}") }
   svg.text(vec2(198.0, 291.0), options, Font { size: 2.4, anchor: :end, color: svg.faint_ink })
 }
