@@ -143,3 +143,28 @@ test "a variant is from 1 to 4, and less than the number of spots" with scenario
     expect (read_file("s.svg") is not none) == is_allowed
   })
 }
+
+test "the marking list is printed in place of the sheet" with scenarios {
+  with_tool(() => {
+    expect run_command("--seed 13 --level hard --spots 3 --variant 2 --answers")
+      == CommandResult { stdout: "seed 13\n-\thard\t2\tC A B\n" }
+  })
+}
+
+test "the pages are still saved beside the marking list" with scenarios {
+  with_tool(() => {
+    listed = CommandResult { stdout: "seed 3\n-\tmedium\t1\tA F B C E D\n" }
+    expect run_command("--seed 3 --sheet s.svg --key k.svg") == CommandResult {}
+    expect run_command("--seed 3 --answers --sheet s2.svg --key k2.svg") == listed
+    expect run_command("--seed 3 --answers --key k3.svg") == listed
+    expect read_file("s2.svg") == read_file("s.svg")
+    expect read_file(each("k2.svg", "k3.svg")) == read_file("k.svg")
+  })
+}
+
+test "the marking list of a new sheet gives its seed" with scenarios {
+  with_tool(() => {
+    listed = run_command("--spots 3 --answers --sheet s.svg").stdout
+    expect run_command("--spots 3 --{listed.lines()[0]}").stdout == read_file("s.svg")
+  })
+}

@@ -38,3 +38,28 @@ done
 # Two places are still fine, with either page on a pipe.
 "$PROGRAM" --seed 5 --key key.svg | cmp - sheet.svg
 "$PROGRAM" --seed 5 --sheet page.svg --key /dev/stdout | cmp - key.svg
+
+# Nor does the marking list land in a page's file. Both pages are still saved.
+expect_no_list() {
+  echo "trying $2"
+  rm -f page.svg other.svg
+  eval "run --answers $2"
+  cmp page.svg "$1.svg"
+  test -s other.svg
+  test "$(cat code)" = 2
+  grep -q "marking list and the $1" message
+}
+
+for page in page.svg ./page.svg link.svg /dev/stdout; do
+  for redirect in '>' '>>'; do
+    expect_no_list sheet "--sheet $page --key other.svg $redirect page.svg"
+    expect_no_list key "--key $page --sheet other.svg $redirect page.svg"
+  done
+done
+
+expect_no_list sheet "--sheet /dev/stdout --key other.svg | cat > page.svg"
+expect_no_list key "--key /dev/stdout --sheet other.svg | cat > page.svg"
+
+"$PROGRAM" --seed 5 --answers --sheet page.svg --key other.svg > list.txt
+cmp page.svg sheet.svg
+test "$(head -n 1 list.txt)" = 'seed 5'

@@ -1,0 +1,4 @@
+// Who gets which puzzle.
+import ./puzzle { Puzzle }
+
+pub data Handout { name: Text, puzzle: Puzzle }
