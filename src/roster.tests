@@ -1,0 +1,63 @@
+fn read_back(list: [u8]) -> List<Text> {
+  parse(list, :hard).map(pupil => "{pupil.name}/{pupil.level.name}")
+}
+
+test "pupils keep their order, and get the usual level if they have none" {
+  expect read_back("Amira: easy\nBen\nCara:medium\nBen\n")
+    == ["Amira/easy", "Ben/hard", "Cara/medium", "Ben/hard"]
+}
+
+test "blank lines, a byte order mark, Windows line ends and outer spaces are ignored" {
+  expect read_back("\u{feff}O'Neill,  Sam\r\n\r\n  Jo & <Al> :easy  \r\n \t \r\n\u{a0}easy\t")
+    == ["O'Neill,  Sam/hard", "Jo & <Al>/easy", "easy/hard"]
+}
+
+test "a name has up to 30 characters, however each is stored" {
+  character = each("W", "é", "e\u{301}", "李", "𠮷")
+  expect read_back(" {character.repeat(30)} : easy") == ["{character.repeat(30)}/easy"]
+  expect read_back(character.repeat(31)) fails Problem.bad_line(1, :long_name)
+}
+
+test "a name keeps the invisible marks that some scripts need" {
+  expect read_back("علی\u{200c}رضا") == ["علی\u{200c}رضا/hard"]
+}
+
+test "the first bad line is named, counting blank ones" {
+  (line, fault) = each(
+    (": easy", Fault.no_name),
+    (" :", Fault.no_name),
+    ("Ben:", Fault.unknown_level),
+    ("Ben: tricky", Fault.unknown_level),
+    ("Ben: Easy", Fault.unknown_level),
+    ("Ben: Jo: easy", Fault.unknown_level),
+    ("Ben: easy:", Fault.unknown_level),
+    ("Ben\teasy", Fault.control_character),
+    ("Ben\rJo", Fault.control_character),
+    ("Ben\u{0}", Fault.control_character),
+    ("Ben\u{7f}", Fault.control_character),
+    ("Ben\u{9b}", Fault.control_character),
+  )
+
+  expect read_back("Amira\r\n\n{line}\n:\n") fails Problem.bad_line(3, fault)
+}
+
+test "a line that isn't UTF-8 is a bad line, in its turn" {
+  latin_1: List<u8> = ['Z', 'o', 0xeb]
+  expect read_back(concat(["Amira\n", latin_1])) fails Problem.bad_line(2, :not_utf8)
+  expect read_back(concat([":\n", latin_1])) fails Problem.bad_line(1, :no_name)
+}
+
+test "a class has 1 to 40 pupils" {
+  expect read_back(each("", "\u{feff}", "\n \r\n")) fails Problem.no_pupils
+  expect read_back("Al\n\n".repeat(40)).size == 40
+  expect read_back("Al\n".repeat(41)) fails Problem.too_many
+  expect read_back("Al\n".repeat(45) + ":") fails Problem.bad_line(46, :no_name)
+}
+
+test "no list gives a name that would break a line of the marking list" (list: Text) {
+  pupils = parse(list, :easy) catch _ { return }
+  for pupil in pupils {
+    expect not pupil.name.is_empty() and list.contains(pupil.name)
+    expect not pupil.name.bytes.any(byte => byte < ' ' or byte == ':')
+  }
+}
