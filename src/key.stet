@@ -86,7 +86,7 @@ pub fn draw(puzzle: Puzzle, seed: Int) -> Text uses nothing {
   }
 
   parts.push(sheet.footer(puzzle, seed))
-  svg.page(title, parts)
+  svg.page(title, parts).xml()
 }
 
 fn Card.is_deciding(self, landmark: Landmark) -> Bool {

@@ -28,6 +28,12 @@ pub fn parse(page: Str) -> Node {
   root
 }
 
+// Returns the source of each page in an HTML file.
+pub fn pages_of(booklet: Str) -> List<Text> {
+  pages = booklet.cut_text("</body>").0.split_text("<svg xmlns=").list()
+  pages[1..].map(page => "<svg xmlns={page}")
+}
+
 pub fn Node.attribute(self, name: Str) -> Text? {
   rest = try @line.cut_text(" {name}=\"").1
   copy rest.cut('"').0

@@ -3,6 +3,7 @@ import markup
 import vectors { vec2 }
 import ./camera { Camera }
 import ./geometry { Point }
+import ./handout { Handout }
 import ./landmark { Landmark }
 import ./map { Chart }
 import ./picture
@@ -14,6 +15,7 @@ const margin = 12.0
 const map_top = 31.0
 const map_size = 124.0
 
+const title = "Where was I standing?"
 const task = "I stopped at each lettered spot on the road, and drew the village. Write each spot's letter beside its view."
 
 table hint(level: Level) -> Str {
@@ -22,12 +24,33 @@ table hint(level: Level) -> Str {
 }
 
 pub fn draw(puzzle: Puzzle, seed: Int) -> Text uses nothing {
-  scenery = Scenery(puzzle.village, seed)
-  title = "Where was I standing?"
-  svg.page(title, [
+  svg.page(title, [heading(), body(puzzle, seed)]).xml()
+}
+
+// Returns a page for each pupil. Each variant is drawn only once.
+pub fn draw_class(handouts: [Handout], seed: Int) -> Text uses nothing {
+  var bodies = Map<(Level, Int), Html>(), pages = List<Html>()
+  for each in handouts {
+    name = svg.fitted_name(vec2(148.5, 16.0), each.name, 4.2, 49.0)
+    which = (each.puzzle.level, each.puzzle.variant)
+    if not bodies.has(which) { bodies[which] = body(each.puzzle, seed) }
+    pages.push(svg.page(title, [heading(), name, bodies[which]]))
+  }
+
+  svg.booklet(title, pages)
+}
+
+fn heading() -> Html {
+  Html.join([
     svg.text(vec2(margin, 17.0), title, Font { size: 7.5, is_bold: true }),
     svg.text(vec2(138.0, 16.5), "Name", Font { size: 3.1 }),
     svg.line([vec2(148.0, 17.0), vec2(198.0, 17.0)], Paint { stroke: svg.faint_ink }),
+  ])
+}
+
+fn body(puzzle: Puzzle, seed: Int) -> Html {
+  scenery = Scenery(puzzle.village, seed)
+  Html.join([
     svg.text(vec2(margin, 23.2), task, Font { size: 3.2 }),
     svg.text(vec2(margin, 27.6), hint(puzzle.level), Font { size: 3.2 }),
     draw_map(puzzle, scenery),
@@ -67,10 +90,10 @@ fn draw_map(puzzle: Puzzle, scenery: Scenery) -> Html {
 
 // Shows each landmark from above and from the road.
 fn legend(landmarks: [Landmark]) -> Html {
-  heading = Font { size: 2.5, anchor: :middle, color: svg.faint_ink }
+  font = Font { size: 2.5, anchor: :middle, color: svg.faint_ink }
   var parts: List<Html> = [
-    svg.text(vec2(9.0, 5.0), "on the map", heading),
-    svg.text(vec2(25.0, 5.0), "in a view", heading),
+    svg.text(vec2(9.0, 5.0), "on the map", font),
+    svg.text(vec2(25.0, 5.0), "in a view", font),
   ]
 
   row_height = (map_size - 8.0) / F64(landmarks.size)

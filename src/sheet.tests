@@ -1,5 +1,6 @@
 import ./maker
 import ./reader { Node, Plan }
+import ./roster
 import ./samples { Sample }
 
 fn Sample.sheet(self) -> Node { reader.parse(draw(@puzzle(), @seed)) }
@@ -186,4 +187,35 @@ test "each row of the legend has one landmark's name, symbol and picture" (sampl
     expect names.filter(each => look_of(drawn.all_named(each)[0]) == look_of(symbol.children[0]))
       == [name]
   }
+}
+
+test "each pupil's page is their variant's sheet, with their name added" {
+  pupils = roster.parse("Amira: easy\nBen\nCara\nDev: hard\nEli\nBen\nGus: easy", :medium)
+  handouts = handout.deal(pupils, 3, 6, 3)
+  pages = reader.pages_of(draw_class(handouts, 3))
+  expect pages.size == pupils.size
+  for seat, page in pages {
+    [name] = reader.parse(page).all_named("name") else panic("a page has one name")
+    expect name.words() == [pupils[seat].name]
+    expect page.replace("{name.line}\n", "") == draw(handouts[seat].puzzle, 3)
+  }
+}
+
+fn name_on_page(name: Str) -> Node {
+  booklet = draw_class([Handout { name, puzzle: maker.make(3, :medium, 3) }], 3)
+  reader.parse(reader.pages_of(booklet)[0]).all_named("name")[0]
+}
+
+test "a name is shown as typed, and can't be taken for markup" {
+  shown = name_on_page("Zoë  & </text><b>")
+  expect shown.words() == ["Zoë  &amp; &lt;/text&gt;&lt;b&gt;"]
+  expect shown.attribute("xml:space") == "preserve"
+}
+
+test "any name fits the Name line, and only a long one is smaller" {
+  count = each(1, 10, 30)
+  shown = name_on_page(each("W", "i", "a", "É", "李", "﷽", "\u{200b}").repeat(count))
+  expect 148.0 <= shown.place().x and shown.place().x + shown.number("textLength") <= 198.0
+  expect 15.0 < shown.place().y < 17.0
+  expect shown.number("font-size") > if count == 30 { 1.6 } else { 4.0 }
 }

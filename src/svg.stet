@@ -1,6 +1,7 @@
 // The few SVG elements that the pages need. Lengths are in millimeters, and y runs down the page.
 import colors { Color }
 import markup
+import unicode
 import vectors { Vec2 }
 
 pub type Xy = Vec2<F64>
@@ -80,6 +81,31 @@ pub fn text(at: Xy, words: Str, font: Font) -> Html {
     """
 }
 
+// Sets someone's name with its spaces kept, and smaller than `size` if it would be wider than
+// `room`. Its width is only a guess, so the browser is told to make it just that wide, in any font.
+pub fn fitted_name(at: Xy, name: Str, size: F64, room: F64) -> Html {
+  ems = unicode.graphemes(name).list().sum(character => guess_width(character))
+  width = min(size * ems, room)
+  """
+    <text class="name" x="{number(at.x)}" y="{number(at.y)}" font-size="{number(width / ems)}" textLength="{number(width)}" lengthAdjust="spacingAndGlyphs" xml:space="preserve" fill="{ink}">{name}</text>
+
+    """
+}
+
+// Returns about how wide a character is in Helvetica, as a share of the font's size.
+fn guess_width(character: Str) -> F64 {
+  if unicode.display_width(character) > 1 { return 1.0 }
+  match unicode.nfd(character).char_list()[0] {
+    'i' | 'j' | 'l' | '\'' | '’' => 0.23
+    ' ' | '.' | ',' | '-' | '(' | ')' | 'I' | 'f' | 'r' | 't' => 0.3
+    'J' | 'c' | 'k' | 's' | 'v' | 'x' | 'y' | 'z' => 0.5
+    'w' | '&' => 0.72
+    'M' | 'm' => 0.84
+    'W' | '@' | '%' => 0.95
+    other => if unicode.is_upper(other) { 0.7 } else { 0.56 }
+  }
+}
+
 // A disc with a letter or a digit on it.
 pub fn badge(middle: Xy, radius: F64, label: Str, paint: Paint, color: Color) -> Html {
   font = Font { size: radius * 1.4, anchor: :middle, color, is_bold: true }
@@ -105,15 +131,40 @@ pub fn frame(name: Str, corner: Xy, size: Xy, parts: [Html]) -> Html {
 }
 
 // An A4 page.
-pub fn page(title: Str, parts: [Html]) -> Text {
-  document: Html = """
+pub fn page(title: Str, parts: [Html]) -> Html {
+  """
     <svg xmlns="http://www.w3.org/2000/svg" width="210mm" height="297mm" viewBox="0 0 210 297" font-family="Helvetica, Arial, sans-serif" stroke-linejoin="round">
     <title>{title}</title>
     <rect width="210" height="297" fill="#ffffff"/>
     {Html.join(parts)}</svg>
 
     """
-  document.xml()
+}
+
+// An HTML file that prints each page on its own piece of paper. The pages are shrunk to fit both
+// A4, which is 210 mm wide, and US Letter, which is 279 mm tall. They shrink further if the printer
+// adds margins.
+pub fn booklet(title: Str, pages: [Html]) -> Text {
+  document: Html = """
+    <!doctype html>
+    <html lang="en">
+    <head>
+    <meta charset="utf-8">
+    <title>{title}</title>
+    <style>
+    @page \{ margin: 0 }
+    body \{ margin: 0 }
+    body > svg \{ display: block; width: 194mm; height: 274mm; margin: auto; break-inside: avoid }
+    body > svg + svg \{ break-before: page }
+    @media print \{ body > svg \{ max-width: 100%; max-height: 100vh } }
+    </style>
+    </head>
+    <body>
+    {pages}</body>
+    </html>
+
+    """
+  document.into_text()
 }
 
 expect mix(hex("#000000"), hex("#ff8040"), 0.5) == hex("#804020")
