@@ -4,8 +4,10 @@ import markup
 import vectors { vec2 }
 import ./camera { Camera }
 import ./geometry { Point }
+import ./handout { Handout }
 import ./landmark { Landmark }
 import ./map { Chart }
+import ./marking
 import ./model
 import ./picture
 import ./puzzle { Puzzle }
@@ -41,16 +43,39 @@ const guide: List<Text> = [
 data Card { own: Size, camera: Camera, visible: List<Landmark>, reasons: List<Reason> }
 
 pub fn draw(puzzle: Puzzle, seed: Int) -> Text uses nothing {
+  page(puzzle, seed, names_variant: false).xml()
+}
+
+// Returns the marking list, and then a key for each variant in use, from easy to hard.
+pub fn draw_class(handouts: [Handout], seed: Int) -> Text uses nothing {
+  require handouts.size > 0
+
+  var in_use = handouts.map(each => each.puzzle)
+  in_use.sort_by(each => (Int(each.level), each.variant))
+  in_use.dedup()
+
+  keys = in_use.map(each => page(each, seed, names_variant: true))
+  svg.booklet("Marking list and keys", [marking.as_page(handouts, seed)] + keys)
+}
+
+fn page(puzzle: Puzzle, seed: Int, names_variant: Bool) -> Html {
   landmarks = puzzle.village.landmarks
   scenery = Scenery(puzzle.village, seed)
   cameras = picture.cameras(puzzle, picture_size)
   stretches = stretch.find_all(puzzle.village)
 
-  title = "Key: {scenery.name}"
+  var title = "Key: {scenery.name}"
+  if names_variant {
+    title.add(" · {puzzle.level.name} · variant {puzzle.variant}")
+  }
+
   answers =
     List.filled_by(puzzle.answers.size, view => "{view + 1}: {map.letter(puzzle.answers[view])}")
   var parts: List<Html> = [
-    svg.text(vec2(12.0, 14.0), title, Font { size: 6.0, is_bold: true }),
+    svg.text(vec2(12.0, 14.0), title, Font {
+      size: if names_variant { 5.0 } else { 6.0 },
+      is_bold: true,
+    }),
     svg.text(vec2(198.0, 14.0), answers.join(" · "), Font {
       size: 4.5,
       anchor: :end,
@@ -86,7 +111,7 @@ pub fn draw(puzzle: Puzzle, seed: Int) -> Text uses nothing {
   }
 
   parts.push(sheet.footer(puzzle, seed))
-  svg.page(title, parts).xml()
+  svg.page(title, parts)
 }
 
 fn Card.is_deciding(self, landmark: Landmark) -> Bool {

@@ -1,6 +1,7 @@
 import ./maker
 import ./puzzle { Level }
 import ./reader { Node, Plan }
+import ./roster
 import ./samples { Sample }
 import ./variants
 
@@ -327,4 +328,20 @@ test "a reason shares a color with its dashed line and the spots that it rules o
       }
     }
   })
+}
+
+test "a class's key has the marking list, then each variant in use from easy to hard" {
+  pupils = roster.parse("Al: hard\nBo: easy\nCy: hard\nDi\nEd: hard\nFay: hard\nGus: easy", :medium)
+  pages =
+    reader.pages_of(draw_class(handout.deal(pupils, 3, 6, 3), 3)).map(one => reader.parse(one))
+  expect pages[0].words()[0] == "Marking list"
+
+  in_use = [(Level.easy, 1), (:easy, 2), (:medium, 1), (:hard, 1), (:hard, 2), (:hard, 3)]
+  expect pages.size == 1 + in_use.size
+  for i, (level, variant) in in_use {
+    alone = reader.parse(draw(variants.all_of(maker.make(3, level, 6))[variant - 1], 3))
+    expect pages[1 + i].words()[0] == "{alone.words()[0]} · {level.name} · variant {variant}"
+    expect pages[1 + i].words()[1..] == alone.words()[1..]
+    expect pages[1 + i].all_named("card") == alone.all_named("card")
+  }
 }

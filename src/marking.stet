@@ -1,6 +1,15 @@
 // The list that the teacher marks from.
+import markup
+import vectors { vec2 }
 import ./handout { Handout }
 import ./map
+import ./svg { Font, Paint, hex }
+
+// Forty rows fill the page.
+const first_baseline = 33.0
+const row_height = 6.3
+
+const stripe = hex("#f0ede6")
 
 pub fn as_text(handouts: [Handout], seed: Int) -> Text uses nothing {
   var text = "seed {seed}\n"
@@ -10,4 +19,42 @@ pub fn as_text(handouts: [Handout], seed: Int) -> Text uses nothing {
   }
 
   text
+}
+
+pub fn as_page(handouts: [Handout], seed: Int) -> Html uses nothing {
+  require handouts.size > 0
+
+  title = "Marking list"
+  bold = Font { size: 3.4, is_bold: true }
+  view_numbers = List.filled_by(handouts[0].puzzle.answers.size, view => "View {view + 1}")
+  var parts: List<Html> = [
+    svg.text(vec2(12.0, 14.0), title, Font { size: 6.0, is_bold: true }),
+    svg.text(vec2(198.0, 14.0), "seed {seed}", Font { size: 4.5, anchor: :end, is_bold: true }),
+    svg.text(vec2(14.0, 26.0), "Name", bold),
+    cells(26.0, ["Level", "Variant"] + view_numbers, bold),
+  ]
+
+  for seat, each in handouts {
+    y = first_baseline + row_height * F64(seat)
+    if seat % 2 == 0 {
+      parts.push(svg.rectangle(vec2(12.0, y - 4.4), vec2(186.0, row_height), Paint {
+        fill: stripe,
+      }))
+    }
+
+    letters = each.puzzle.answers.map(spot => map.letter(spot))
+    parts.push(svg.group("pupil", [
+      svg.fitted_name(vec2(14.0, y), each.name, 3.6, 60.0),
+      cells(y, ["{each.puzzle.level.name}", "{each.puzzle.variant}"] + letters, Font { size: 3.6 }),
+    ]))
+  }
+
+  svg.page(title, parts)
+}
+
+// Fills the columns to the right of the names.
+fn cells(y: F64, words: [Text], font: Font) -> Html {
+  Html.join(List.filled_by(words.size, column => {
+    svg.text(vec2(84.0 + 15.0 * F64(column), y), words[column], Font { ..font, anchor: :middle })
+  }))
 }
