@@ -1,7 +1,7 @@
 // These tests run the real main on a simulated machine.
 import codec
 import sha256
-import server/scenarios { CommandResult, read_file, run_command }
+import server/scenarios { CommandResult, read_file, run_command, write_file }
 import ./reader
 
 fn with_tool(scene: fn()) { scenarios.run(main, autostart: false, scene) }
@@ -166,5 +166,123 @@ test "the marking list of a new sheet gives its seed" with scenarios {
   with_tool(() => {
     listed = run_command("--spots 3 --answers --sheet s.svg").stdout
     expect run_command("--spots 3 --{listed.lines()[0]}").stdout == read_file("s.svg")
+  })
+}
+
+fn run_class(list: Str, options: Str) -> CommandResult {
+  write_file("class.txt", list)
+  run_command("--class class.txt {options}")
+}
+
+test "the marking list has a line for each pupil" with scenarios {
+  with_tool(() => {
+    expect run_class("Amira: easy\nBen\nChloé: hard\n", "--seed 3 --answers") == CommandResult {
+      stdout: "seed 3\nAmira\teasy\t1\tF B E A D C\nBen\tmedium\t1\tA F B C E D\nChloé\thard\t1\tF E C B D A\n",
+    }
+  })
+}
+
+test "an untidy list is read, and one variant is enough" with scenarios {
+  with_tool(() => {
+    list = "\u{feff}O'Neill, Sam\r\n\r\n  Jo & <Al> :easy  \r\n   \r\nO'Neill, Sam\r\nZoë Anne-Marie Château-Lefèvre"
+    result = run_class(list, "--seed 7 --level hard --spots 4 --variants 1 --answers")
+    expect result.exit_code == 0
+    expect result.stdout == """
+      seed 7
+      O'Neill, Sam\thard\t1\tC A D B
+      Jo & <Al>\teasy\t1\tC A B D
+      O'Neill, Sam\thard\t1\tC A D B
+      Zoë Anne-Marie Château-Lefèvre\thard\t1\tC A D B
+
+      """
+  })
+}
+
+test "a class's marking list is true of its saved sheets, and is in its key" with scenarios {
+  with_tool(() => {
+    list = "Amira: easy\nBen\nCara: medium\nDev: easy\nEli\nFay: hard\nGus: easy\n"
+    result = run_class(list, "--seed 13 --spots 3 --answers --sheet sheets.html --key key.html")
+    expect result.exit_code == 0
+    expect result.stdout == """
+      seed 13
+      Amira\teasy\t1\tC A B
+      Ben\tmedium\t1\tB C A
+      Cara\tmedium\t2\tC A B
+      Dev\teasy\t2\tB C A
+      Eli\tmedium\t1\tB C A
+      Fay\thard\t1\tB C A
+      Gus\teasy\t1\tC A B
+
+      """
+
+    sheets = reader.pages_of(read_file("sheets.html") else panic("no sheets"))
+    keys = reader.pages_of(read_file("key.html") else panic("no key"))
+    expect sheets.size == 7 and keys.size == 6
+    for seat, line in result.stdout.lines()[1..] {
+      [name, level, variant, letters] = line.split('\t').list() else panic("four fields")
+      page = reader.parse(sheets[seat])
+      solved = reader.solve(page)
+      expect page.all_named("name")[0].words() == ["{name}"]
+      expect solved.map(answer => answer.last_bytes(1)).join(" ") == letters
+      expect reader.parse(keys[0]).all_named("pupil")[seat].words().join(" ")
+        == line.replace("\t", " ")
+
+      [own_key] = keys.filter(one => one.contains(" · {level} · variant {variant}</text>"))
+        else panic("a variant has one key")
+      expect reader.parse(own_key).words().has(solved.join(" · "))
+    }
+
+    expect run_class(list, "--seed 13 --spots 3").stdout == read_file("sheets.html")
+  })
+}
+
+test "wrong options or a wrong list are refused, and nothing is written" with scenarios {
+  with_tool(() => {
+    (list, options, message) = each(
+      ("Amira: easy\n\nBen: tricky\n: hard\n", "--seed 3 --answers", "line 3"),
+      ("Amira\nBen\n", "--seed 3 --spots 3 --variants 3 --answers", "--variants"),
+      ("Amira\nBen\n", "--variants 0", "--variants"),
+      ("Amira\nBen\n", "--variants 5", "--variants"),
+      ("Amira\nBen\n", "--variant 1", "--variant can't go with --class"),
+      ("\n", "", "no pupils"),
+      ("Al\n".repeat(41), "", "more than 40"),
+    )
+
+    result = run_class(list, "{options} --sheet s.html --key k.html")
+    expect result.exit_code == 2 and result.stdout == "" and result.stderr.contains(message)
+    expect read_file("s.html") is none and read_file("k.html") is none
+  })
+}
+
+test "--variants needs a class, even if it's the default" with scenarios {
+  with_tool(() => {
+    result = run_command("--variants 2")
+    expect result.exit_code == 2 and result.stdout == "" and result.stderr.contains("needs --class")
+  })
+}
+
+test "a list that can't be read is reported, and nothing is written" with scenarios {
+  with_tool(() => {
+    expect run_command("--class class.txt --answers --sheet s.html")
+      == CommandResult { exit_code: 1, stderr: "standing: \"class.txt\": no such file or folder\n" }
+
+    expect read_file("s.html") is none
+  })
+}
+
+test "no page replaces the class list" with scenarios {
+  with_tool(() => {
+    pages = each("--sheet ./class.txt", "--key class.txt", "--sheet s.html --key ./class.txt")
+    result = run_class("Amira\nBen\n", "--seed 13 --spots 3 {pages}")
+    expect result.exit_code == 2 and result.stdout == "" and read_file("s.html") is none
+    expect run_command("--seed 13 --spots 3 --class class.txt --answers")
+      == CommandResult { stdout: "seed 13\nAmira\tmedium\t1\tB C A\nBen\tmedium\t2\tC A B\n" }
+  })
+}
+
+test "a class's key never replaces its sheets" with scenarios {
+  with_tool(() => {
+    expect run_class("Amira\nBen\n", "--seed 3 --sheet s.html --key ./s.html").exit_code == 2
+    expect run_class("Amira\nBen\n", "--seed 3").stdout == read_file("s.html")
   })
 }

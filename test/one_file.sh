@@ -63,3 +63,16 @@ expect_no_list key "--key /dev/stdout --sheet other.svg | cat > page.svg"
 "$PROGRAM" --seed 5 --answers --sheet page.svg --key other.svg > list.txt
 cmp page.svg sheet.svg
 test "$(head -n 1 list.txt)" = 'seed 5'
+
+# No page lands in the class list, by any name.
+echo Amira > class.txt
+ln -s class.txt soft.txt
+ln class.txt hard.txt
+for page in --sheet --key; do
+  for file in soft.txt hard.txt '/dev/stdout >> class.txt'; do
+    echo "trying $page $file"
+    eval "run --class class.txt $page $file"
+    test "$(cat code)" = 2
+    test "$(cat class.txt)" = Amira
+  done
+done
