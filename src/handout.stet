@@ -16,8 +16,31 @@ pub fn deal(
 ) -> List<Handout> uses nothing {
   require variant_count < spots
 
+  claim result.size == pupils.size
+  claim every seat, own in result { is_dealt(pupils, seat, own, spots, variant_count) }
+
+  // Two pupils at one level have the very same puzzle, or else can't get one right by copying.
+  claim every own in result {
+    every other in result {
+      if own.puzzle.level == other.puzzle.level {
+        if own.puzzle.variant == other.puzzle.variant {
+          own.puzzle == other.puzzle
+        } else {
+          variants.copying_fails(own.puzzle, other.puzzle)
+        }
+      }
+    }
+  }
+
   var made = Map<Level, List<Puzzle>>(), handouts = List<Handout>()
   for seat, pupil in pupils {
+    invariant every level, found in made { are_variants(found, level, spots) }
+    invariant handouts.size == seat
+    invariant every at, own in handouts { is_dealt(pupils, at, own, spots, variant_count) }
+    invariant every own in handouts {
+      made.get(own.puzzle.level) is some(found) and found.get(own.puzzle.variant - 1) == own.puzzle
+    }
+
     if not made.has(pupil.level) {
       made[pupil.level] = variants.all_of(maker.make(seed, pupil.level, spots))
     }
@@ -27,4 +50,26 @@ pub fn deal(
   }
 
   handouts
+}
+
+// Whether the handout is for the pupil in this seat, and has the variant whose turn it is.
+spec fn is_dealt(pupils: [Pupil], seat: Int, own: Handout, spots: Int, variant_count: Int) -> Bool {
+  0 <= seat < pupils.size
+    and variant_count > 0
+    and own.name == pupils[seat].name
+    and own.puzzle.level == pupils[seat].level
+    and own.puzzle.spots.size == spots
+    and own.puzzle.variant
+      == 1 + pupils[..seat].count(other => other.level == pupils[seat].level) % variant_count
+    and not own.puzzle.answers.is_sorted()
+}
+
+spec fn are_variants(found: [Puzzle], level: Level, spots: Int) -> Bool {
+  every i, own in found {
+    own.level == level
+      and own.spots.size == spots
+      and own.variant == i + 1
+      and not own.answers.is_sorted()
+      and every j, other in found { i == j or variants.copying_fails(own, other) }
+  }
 }

@@ -43,6 +43,10 @@ pub fn all_of(first: Puzzle) -> List<Puzzle> uses nothing {
 
   var found: List<Puzzle> = [first]
   for shuffle in shuffles {
+    invariant every i, own in found {
+      every j, other in found { i == j or copying_fails(own, other) }
+    }
+
     if shuffle.pictures.size != first.spots.size { continue }
     number = VariantNumber.of(found.size + 1) else break
     if number == first.spots.size { break }
@@ -70,6 +74,10 @@ fn Shuffle.apply(self, first: Puzzle, number: VariantNumber) -> Puzzle {
 }
 
 fn have_nothing_alike(a: Puzzle, b: Puzzle) -> Bool {
+  require a.spots.size == b.spots.size
+
+  claim if result { copying_fails(a, b) and copying_fails(b, a) }
+
   for i, spot in a.spots {
     if spot == b.spots[i]
         or a.answers[i] == b.answers[i]
