@@ -12,3 +12,14 @@ for level in easy medium hard; do
   cmp printed.svg sheet.svg
   cmp again.svg key.svg
 done
+
+# This is the largest class, with every variant of every level.
+for seat in 0 1 2 3 4 5 6 7 8 9; do
+  for level in easy medium hard hard; do echo "Anne-Marie Chateau-Lefevre no$seat: $level"; done
+done > class.txt
+
+"$PROGRAM" --seed 1 --class class.txt --variants 4 --sheet sheets.html --key key.html --answers > list
+test "$(grep -c '^<svg xmlns' sheets.html)" = 40
+test "$(grep -c '^<svg xmlns' key.html)" = 13
+test "$(grep -c 'class="pupil"' key.html)" = 40
+test "$(grep -c '[A-F] [A-F] [A-F] [A-F] [A-F] [A-F]$' list)" = 40
