@@ -43,6 +43,7 @@ pub fn all_of(first: Puzzle) -> List<Puzzle> uses nothing {
 
   var found: List<Puzzle> = [first]
   for shuffle in shuffles {
+    invariant every each in found { has_same_scene(first, each) }
     invariant every i, own in found {
       every j, other in found { i == j or copying_fails(own, other) }
     }
@@ -66,6 +67,8 @@ pub fn all_of(first: Puzzle) -> List<Puzzle> uses nothing {
 }
 
 fn Shuffle.apply(self, first: Puzzle, number: VariantNumber) -> Puzzle {
+  claim every spot in result.spots { first.spots.has(spot) }
+
   answers = @letters.map(view => first.answers[view])
   var spots = copy first.spots
   for view, letter in answers { spots[letter] = first.spots[first.answers[@pictures[view]]] }
@@ -94,7 +97,8 @@ pub spec fn has_same_scene(a: Puzzle, b: Puzzle) -> Bool {
   a.village == b.village
     and a.level == b.level
     and a.spots.size == b.spots.size
-    and every spot in a.spots { b.spots.has(spot) }
+    and (every spot in a.spots { b.spots.has(spot) })
+    and (every spot in b.spots { a.spots.has(spot) })
 }
 
 // Whether a pupil with `own` gets none right from the true answers to `other`. If one of their
