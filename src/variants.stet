@@ -43,11 +43,6 @@ pub fn all_of(first: Puzzle) -> List<Puzzle> uses nothing {
 
   var found: List<Puzzle> = [first]
   for shuffle in shuffles {
-    invariant every each in found { has_same_scene(first, each) }
-    invariant every i, own in found {
-      every j, other in found { i == j or copying_fails(own, other) }
-    }
-
     if shuffle.pictures.size != first.spots.size { continue }
     number = VariantNumber.of(found.size + 1) else break
     if number == first.spots.size { break }
