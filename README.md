@@ -21,9 +21,37 @@ each page gives its seed, level and number of spots, which make the same sheet a
 
 An easy sheet with six spots can take a few seconds to find. The rest take under a second.
 
+## A whole class
+    out/standing --class class.txt --sheet sheets.html --key key.html
+    out/standing --class class.txt --seed 7 --variants 3 --answers
+
+The class list is UTF-8 text, with 1 to 40 pupils in seating order. A name has up to 30 characters.
+Pupils with no level get `--level`.
+
+    Amira: easy
+    Ben
+    Chloé: hard
+
+The sheet is then one HTML file, with a named page for each pupil. The key is another, with the
+marking list and then a key for each variant in use. Both print on A4 or US Letter.
+
+Pupils at one level share a village and its pictures, and take its *variants* in turn. Each variant
+letters the spots and numbers the views differently, so a pupil who copies from another variant of
+their level gets none right.
+
+| Option | What it does |
+|-|-|
+| `--variants N` | Sets how many variants each level of a class gets. It's 2 by default. |
+| `--variant N` | Makes one variant's SVG sheet and key, without `--class`. Variant 1 is the plain sheet, and the others give their number at the foot. |
+| `--answers` | Prints the marking list in place of the sheet: the seed, then each pupil's name, level, variant and letters, with tabs between. `--sheet` and `--key` are still saved. |
+
+N is from 1 to 4, and less than the number of spots. To make the same pages or list again, give the
+same class list, `--seed`, `--level`, `--spots` and `--variants`.
+
 ## How sure it is
 **Checked on every run.** A search proposes a village and its spots, and they're checked before
-anything is drawn. It's proved that no puzzle can skip that check, and that in any which passes:
+anything is drawn. It's proved that no puzzle or variant can skip that check, and that in any which
+passes:
 - No two landmarks are of one kind, and there's one view from each spot.
 - Every spot is on the road, and no two are in the same stretch of it.
 - Each view matches its own spot and no other, going only by the landmarks that are in full view. A
@@ -34,9 +62,16 @@ anything is drawn. It's proved that no puzzle can skip that check, and that in a
 - On a hard sheet, each spot has a twin from which one pair is swapped and every other pair keeps its
   order, with no landmark's middle hidden from either.
 
+The variants come from a table, and are checked against each other on every run. It's proved that in
+any which pass, the village and the spots are the same, and that between any two, no picture has the
+same number or the same letter, and no view number has the same answer.
+
 **Proved.**
 - The puzzle has the level and the number of spots that the search was asked for, and its level's
-  number of landmarks. The views are never in the letters' order.
+  number of landmarks. The views are never in the letters' order, in any variant.
+- Each pupil that was read from the list is dealt a puzzle of their level, and each level's pupils
+  take the variants in turn. Two pupils at one level have the very same puzzle, or else neither gets
+  one right by copying the other's true answers, by view number or by picture.
 - No view has the middle of more than one landmark hidden. A landmark whose middle is clear may still
   be nearly out of sight between two buildings. It's only tested that the key calls it obscured, and
   that a hard sheet has none.
@@ -56,9 +91,15 @@ without drawing anything.
 **Only tested.**
 - The layout: the landmarks' shapes, that the nearer middle really is in front, and that the whole
   village is ahead of you from anywhere on the road.
-- That the search finds a puzzle, that its spots are spaced out and lettered along the road, and that
-  a seed repeats.
-- The options, saving the files, and that the key never replaces the sheet.
+- That the search finds a puzzle, that its spots are spaced out, that variant 1 letters them along
+  the road, and that a seed repeats, with the bytes that it had before there were variants.
+- That the table has enough variants that pass. That's tried for every order of the answers.
+- That a variant is the same whoever is listed, and however many are asked for.
+- The options, reading the class list and saving the files. That includes that neither the key nor
+  the marking list lands in the sheet's file, and that `--sheet` and `--key` can't replace the class
+  list.
+- The marking list, and that each pupil's page has their own name and puzzle. Chromium is used to
+  count the pieces of paper that a class prints on. No other browser has been tried.
 - The pages. A separate reader in the tests solves finished sheets from their SVG alone. It's also
   used to check the headings, labels, legend, north arrows and scale bar, each picture's perspective
   against the map, and the key's letters, numbers, lists, reasons, lines and stretches.
@@ -67,6 +108,7 @@ No test judges how the pages look, or the fine detail of the buildings and the s
 
 ## The code
 In src/, `village` lays out the place, `sight` says what's seen from where, `stretch` divides the
-road, `maker` searches, `puzzle` checks and `reason` explains. `sheet` and `key` lay out the pages,
-from the drawings in `map` and `picture`. `rules` has the words for the claims, and src/proofs/ has
-their lemmas.
+road, `maker` searches, `puzzle` checks and `reason` explains. `variants` letters and numbers a
+puzzle again, `roster` reads the class list and `handout` deals the variants to it. `sheet`, `key`
+and `marking` lay out the pages, from the drawings in `map` and `picture`. `rules` has the words for
+the claims about sight, and src/proofs/ has their lemmas.
