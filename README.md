@@ -71,7 +71,8 @@ same number or the same letter, and no view number has the same answer.
   number of landmarks. The views are never in the letters' order, in any variant.
 - Each pupil that was read from the list is dealt a puzzle of their level, and each level's pupils
   take the variants in turn. Two pupils at one level have the very same puzzle, or else neither gets
-  one right by copying the other's true answers, by view number or by picture.
+  one right by copying the other's true answers, by view number or by picture. That rests on the
+  check of the variants, above.
 - No view has the middle of more than one landmark hidden. A landmark whose middle is clear may still
   be nearly out of sight between two buildings. It's only tested that the key calls it obscured, and
   that a hard sheet has none.
