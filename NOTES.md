@@ -1,19 +1,19 @@
 # Notes
 
 ## Open questions about the spec
-- **Should copying fail across levels too?** Here it only has to fail between the variants of one
-  level. Two levels have different pictures, but their letters can agree: with seed 13 and 3 spots,
-  medium and hard are both B C A in variant 1. The ticket's own cases call for that.
-- **What's a character in a name?** Here it's one that a person sees, so é is one however it's stored.
-- **Is a list that isn't UTF-8 unreadable, or does it have a bad line?** Here it has a bad line, so
-  the message can say where, and the exit code is 2.
-- **May the marking list share the key's file?** Here it may not, since one would spoil or replace
-  the other. The key is kept, and the exit code is 2.
+- **With `--spare`, may a later variant differ from today's by more than a view?** Here it does.
+  Just closing the gap would give some pictures the same number in two variants, and some numbers the
+  same answer, against rule 7. So variants 2 to 4 have their own letters and numbers, and a key that
+  was made without `--spare` doesn't fit them.
+- **May two variants give the spare the same letter?** Here only variants 2 and 3 of a sheet with four
+  spots do. With three variants of three views, rule 7 leaves no way to give it three letters. The
+  spare's letter is no view's answer, so copying still gets none right.
 
 ## Rules that must always hold
 1. Each view matches exactly one lettered spot, by the order of its visible landmarks alone.
 2. I never need a landmark that's hidden, even in part, behind a nearer building.
-3. On a hard sheet, every view has a twin that differs from it by only one swapped pair.
+3. On a hard sheet, every view has a twin that differs from it by only one swapped pair. The twin
+   may be the spare spot.
 4. A picture shows what I'd really see from its spot on the map.
 5. The key gives the right letters, and its sight lines rule out every other spot.
 6. The same seed and options give the same sheet and key. A variant is the same whoever is listed,
@@ -21,7 +21,11 @@
 7. If I copy from another variant of my level, by view number or by picture, I get none right.
 8. Rules 1 to 5 hold for every pupil's sheet, and the marking list gives its true answers.
 9. Without `--class`, `--variant` or `--answers`, a seed's sheet and key are byte for byte what they
-   were before there were variants.
+   were before there were variants, unless it has `--spare`.
+10. With `--spare`, exactly one lettered spot has no view, and the key rules it out for every view.
+    Nothing on the sheet shows which it is.
+11. All the pupils at one level get the same pictures.
+12. Without `--spare`, every page and marking list is byte for byte what it was before that option.
 
 ## Other rules
 - The road bends round the village, and every view looks in at it, with all the landmarks in frame.
@@ -37,15 +41,19 @@
 - Stretches are found at the road's points, so one that fits between two of them has no ticks of its
   own. They're about 1.5 m apart, and further where the road swings away.
 - Spots are at least 12 m apart, and variant 1 letters them in their order along the road.
-- A view may fall in its own letter's place, though they never all do, in any variant.
+- A view may fall in its own letter's place, though they never all do, in any variant. Only variant 1
+  with `--spare` can have answers that rise all the way, as A B D does.
 - Between two variants of a level, no picture has the same number or the same letter, and no view
-  number has the same answer.
+  number has the same answer. Two levels have different pictures, but their letters can agree.
+- With `--spare`, the views keep the size and the lens that they have without it.
 - A name on the map is nearer to its own landmark than to any other, if any side has room for that.
 - All the views on a page have one lens, and are seen from 4.5 m up.
 - Trees and hills are only scenery, and never stand in front of a landmark.
 - A single SVG page is A4. A class's pages are a little smaller, so that they fit US Letter too.
 - In a class list, tabs and no-break spaces round a name or a level count as spaces. A level is in
   lower case, and a colon with no level after it makes a bad line.
+- A character in a name is one that a person sees, so é is one however it's stored.
+- A line that isn't UTF-8 is a bad line, and doesn't make the list unreadable.
 - A bad line is reported even if the list also has too many pupils.
 - A long name is set smaller to fit its line, and is never cut short.
 - `--sheet` and `--key` replace files that exist. The sheet is written first. If the key's file is
