@@ -114,6 +114,20 @@ test "a seed's sheet and key keep their bytes" with scenarios {
   })
 }
 
+// These were taken from the program before it had --spare.
+test "a later variant's pages and a class's keep their bytes" with scenarios {
+  with_tool(() => {
+    expect fingerprints("--seed 3 --variant 4") == "50bfd13093a8 a416c7e7738c"
+    expect fingerprints("--seed 7 --level hard --spots 4 --variant 3")
+      == "6ff75c2fbbe7 2d49466dab8c"
+    expect fingerprints("--seed 21 --spots 5 --variant 2") == "d099134b7d0e dcb5d2829058"
+
+    write_file("class.txt", "Amira: easy\nBen\nCara\nDev: hard\nEli\nFay\nGus: easy\n")
+    expect fingerprints("--seed 3 --class class.txt --variants 4") == "f1f363ccddea e84bf9cd4250"
+    expect fingerprints("--seed 13 --spots 4 --class class.txt") == "cde9d2eaef71 af6d827ec32c"
+  })
+}
+
 test "variant 1 is the plain sheet" with scenarios {
   with_tool(() => {
     expect fingerprints("--seed 3 --variant 1") == fingerprints("--seed 3")
@@ -178,6 +192,14 @@ test "the marking list has a line for each pupil" with scenarios {
   with_tool(() => {
     expect run_class("Amira: easy\nBen\nChloé: hard\n", "--seed 3 --answers") == CommandResult {
       stdout: "seed 3\nAmira\teasy\t1\tF B E A D C\nBen\tmedium\t1\tA F B C E D\nChloé\thard\t1\tF E C B D A\n",
+    }
+  })
+}
+
+test "two pupils at one level get two variants, each with every view" with scenarios {
+  with_tool(() => {
+    expect run_class("Amira\nBen\n", "--seed 21 --answers") == CommandResult {
+      stdout: "seed 21\nAmira\tmedium\t1\tB F C E D A\nBen\tmedium\t2\tD C E A B F\n",
     }
   })
 }
