@@ -15,9 +15,11 @@ const spot_spacing = 1200
 
 const picks_per_village = 20
 
-pub fn make(seed: Int, level: Level, spot_count: SpotCount) -> Puzzle uses nothing {
+pub fn make(seed: Int, level: Level, spot_count: SpotCount, has_spare: Bool = false) -> Puzzle
+    uses nothing {
   claim result.level == level and result.spots.size == spot_count
-  claim result.variant == 1 and not result.answers.is_sorted()
+  claim (result.spare is not none) == has_spare
+  claim result.variant == 1 and not result.all_letters().is_sorted()
   claim result.village.landmarks.size == match level {
     :easy => 5
     :medium => 7
@@ -32,8 +34,9 @@ pub fn make(seed: Int, level: Level, spot_count: SpotCount) -> Puzzle uses nothi
     village = Village.random(edit rng, level.landmark_count)
     spots = pick_spots(edit rng, village, level, spot_count) else continue
     answers = shuffled_answers(edit rng, spot_count)
-    return Puzzle.of(village, level, spots, answers)
-      else panic("the spots that were picked are fair")
+    whole =
+      Puzzle.of(village, level, spots, answers) else panic("the spots that were picked are fair")
+    return if has_spare { whole.without_last_view() } else { whole }
   }
 }
 

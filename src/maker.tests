@@ -50,6 +50,18 @@ test "a seed repeats its puzzle, and another seed doesn't" {
   expect make(7, :medium, 4).spots != make(8, :medium, 4).spots
 }
 
+test "a spare takes the last view from the seed's puzzle, and changes nothing else" (
+  seed: Int,
+  level: Level,
+) {
+  set_time_limit(120s)
+  whole = make(seed, level, 4)
+  made = make(seed, level, 4, has_spare: true)
+  expect made.village == whole.village and made.spots == whole.spots
+  expect made.answers == whole.answers[..3] and made.spare == whole.answers[3]
+  expect whole.spare is none
+}
+
 fn outline_of(level: Level) -> Text {
   made = make(1, level, 4)
   "{made.answers} {made.spots.map(spot => (spot.x, spot.y))}"

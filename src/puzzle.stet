@@ -17,12 +17,14 @@ pub table Level | landmark_count: LandmarkCount | least_clues: Int {
 
 pub type VariantNumber = Int where 1 <= it <= 4
 
-// `spots` are lettered from A. View number n is drawn from `spots[answers[n - 1]]`.
+// `spots` are lettered from A. View number n is drawn from `spots[answers[n - 1]]`, and no view is
+// drawn from `spots[spare]`.
 pub type Puzzle {
   pub readonly village: Village,
   pub readonly level: Level,
   pub readonly spots: List<Point>,
   pub readonly answers: List<Size>,
+  pub readonly spare: Size?,
   pub readonly variant: VariantNumber,
 }
   // No landmark can be taken for another.
@@ -30,10 +32,11 @@ pub type Puzzle {
 
   claim every spot in @spots { @village.road.has(spot) }
 
-  // There's one view from each spot.
-  claim @answers.size == @spots.size
+  // There's one view from each spot, but for the spare, which has none.
+  claim @answers.size == if @spare is none { @spots.size } else { @spots.size - 1 }
   claim every answer in @answers { answer < @spots.size }
-  claim every spot in 0..@spots.size { @answers.has(spot) }
+  claim if @spare is some(spare) { spare < @spots.size }
+  claim every spot in 0..@spots.size { @answers.has(spot) == (@spare != spot) }
 
   // A view matches its own spot and no other, going only by the landmarks that are in full view.
   claim every own in 0..@spots.size {
@@ -60,7 +63,7 @@ pub type Puzzle {
     }
   }
 
-  // On a hard sheet, each view has a twin.
+  // On a hard sheet, each view has a twin, which may be the spare spot.
   claim if @level == :hard {
     every spot in @spots {
       any twin in @spots { rules.differ_by_one_swap(@village.landmarks, spot, twin) }
@@ -106,19 +109,22 @@ pub fn Puzzle.of(
   take spots: List<Point>,
   take answers: List<Size>,
   variant: VariantNumber = 1,
+  spare: Size? = none,
 ) -> Puzzle? {
   claim if result is some(made) { made.level == level and made.spots == old spots }
   claim if result is some(made) { made.village == old village and made.answers == old answers }
-  claim if result is some(made) { made.variant == variant }
+  claim if result is some(made) { made.variant == variant and made.spare == spare }
 
   for i, landmark in village.landmarks {
     if village.landmarks[..i].any(earlier => earlier.kind == landmark.kind) { return none }
   }
 
-  if answers.size != spots.size or not answers.all(answer => answer < spots.size) { return none }
+  view_count = if spare is none { spots.size } else { spots.size - 1 }
+  if answers.size != view_count or not answers.all(answer => answer < spots.size) { return none }
+  if spare is some(letter) and letter >= spots.size { return none }
 
   for own, spot in spots {
-    if not village.road.has(spot) or not answers.has(own) { return none }
+    if not village.road.has(spot) or answers.has(own) == (spare == own) { return none }
     if level == :hard and not spots.any(twin => are_twins(village.landmarks, spot, twin)) {
       return none
     }
@@ -130,7 +136,25 @@ pub fn Puzzle.of(
     }
   }
 
-  Puzzle { village, level, spots, answers, variant }
+  Puzzle { village, level, spots, answers, spare, variant }
+}
+
+// The last view's spot becomes the spare.
+pub fn Puzzle.without_last_view(self) -> Puzzle {
+  require @spare is none and @answers.size > 0
+
+  claim result.village == @village and result.level == @level and result.variant == @variant
+  claim result.spots == @spots
+  claim result.answers == @answers[..@answers.size - 1] and result.spare == @answers.last()
+
+  last = @answers.size - 1
+  Puzzle.of(@village, @level, @spots, @answers[..last], @variant, @answers[last])
+    else panic("a fair puzzle is fair with a view left out")
+}
+
+// Returns the answers, followed by the spare if there is one.
+pub fn Puzzle.all_letters(self) -> List<Size> {
+  if @spare is some(spare) { @answers + [spare] } else { @answers }
 }
 
 // Each spot is in one of the road's stretches, and shares it with no other spot.

@@ -87,3 +87,21 @@ test "each spot has to have one view" {
   expect not is_accepted(triangle, :hard, spots, [0, 1, 0])
   expect not is_accepted(triangle, :hard, spots, [0])
 }
+
+fn is_accepted_with_spare(spots: [Point], answers: [Size], spare: Size) -> Bool {
+  Puzzle.of(Village { landmarks: triangle, road: spots }, :hard, spots, answers, spare: spare)
+    is not none
+}
+
+test "the spare has to be a spot, and the only one with no view" {
+  spots = [south_west, south_east]
+  expect is_accepted_with_spare(spots, [1], 0) and is_accepted_with_spare(spots, [0], 1)
+  expect not is_accepted_with_spare(spots, [1], each(1, 2))
+  expect not is_accepted_with_spare(spots, [1, 0], each(0, 1, 2))
+  expect not is_accepted_with_spare(spots, [1, 1], 0)
+  expect not is_accepted_with_spare(spots, [], 0)
+}
+
+test "a spare that matches a view is refused" {
+  expect not is_accepted_with_spare([south_west, south_east, meters(-35, -80)], [1, 0], 2)
+}
