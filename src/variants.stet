@@ -2,12 +2,13 @@
 import ./puzzle { Puzzle, VariantNumber }
 
 // Says how a variant is made from the first. For each view, `pictures` has the first variant's view
-// that it takes its picture from, and `letters` has the one that it takes its answer from.
+// that it takes its picture from, and `letters` has the one that it takes its answer from. A
+// spare counts as the last view.
 data Shuffle { pictures: List<Size>, letters: List<Size> }
 
 // In each set, no two shuffles give one view the same picture or the same letter, and no picture is
 // paired with a letter twice. So at most one puts the answers in the letters' order, and each set
-// has one to spare for that. The set for six spots has no pattern, and was found by a search.
+// has one extra for that. The set for six spots has no pattern, and was found by a search.
 //
 // A change here would give new answers to sheets that are already printed.
 const shuffles: List<Shuffle> = [
@@ -29,21 +30,62 @@ const shuffles: List<Shuffle> = [
   Shuffle { pictures: [5, 2, 3, 1, 0, 4], letters: [3, 4, 5, 2, 1, 0] },
 ]
 
+// A puzzle with a spare has its own sets. Taking a picture out of the variants above would move up
+// the views after it, to numbers that they or their answers have in another variant.
+//
+// Here the spare stays last, and gets a new letter too. With four spots it can't have three, so
+// the two shuffles give it the same one. Three or four views leave no room for an extra shuffle, so
+// there are extra sets: whatever the answers are, some set never puts them in the letters' order.
+// These were found by a search, and a change would give new answers to printed sheets here too.
+const sets_with_spare: List<List<Shuffle>> = [
+  [
+    Shuffle { pictures: [1, 2, 0, 3], letters: [2, 0, 3, 1] },
+    Shuffle { pictures: [2, 0, 1, 3], letters: [3, 2, 0, 1] },
+  ],
+  [
+    Shuffle { pictures: [1, 2, 0, 3], letters: [2, 3, 1, 0] },
+    Shuffle { pictures: [2, 0, 1, 3], letters: [1, 2, 3, 0] },
+  ],
+  [
+    Shuffle { pictures: [1, 2, 0, 3], letters: [3, 0, 1, 2] },
+    Shuffle { pictures: [2, 0, 1, 3], letters: [1, 3, 0, 2] },
+  ],
+  [
+    Shuffle { pictures: [1, 0, 3, 2, 4], letters: [2, 3, 0, 4, 1] },
+    Shuffle { pictures: [2, 3, 0, 1, 4], letters: [1, 2, 4, 0, 3] },
+    Shuffle { pictures: [3, 2, 1, 0, 4], letters: [4, 0, 3, 1, 2] },
+  ],
+  [
+    Shuffle { pictures: [1, 0, 3, 2, 4], letters: [2, 4, 1, 0, 3] },
+    Shuffle { pictures: [2, 3, 0, 1, 4], letters: [1, 0, 3, 4, 2] },
+    Shuffle { pictures: [3, 2, 1, 0, 4], letters: [4, 3, 0, 2, 1] },
+  ],
+  [
+    Shuffle { pictures: [1, 0, 3, 4, 2, 5], letters: [2, 3, 0, 1, 5, 4] },
+    Shuffle { pictures: [2, 3, 4, 0, 1, 5], letters: [1, 4, 3, 5, 0, 2] },
+    Shuffle { pictures: [3, 4, 1, 2, 0, 5], letters: [5, 2, 4, 0, 1, 3] },
+  ],
+  [
+    Shuffle { pictures: [1, 0, 3, 4, 2, 5], letters: [2, 3, 0, 5, 1, 4] },
+    Shuffle { pictures: [2, 3, 4, 0, 1, 5], letters: [3, 5, 1, 4, 0, 2] },
+    Shuffle { pictures: [3, 4, 1, 2, 0, 5], letters: [1, 2, 4, 0, 5, 3] },
+  ],
+]
+
 // Returns every variant of a puzzle from the maker, in order. There are four, or one fewer than the
 // spots if that's less.
 pub fn all_of(first: Puzzle) -> List<Puzzle> uses nothing {
-  require first.variant == 1 and not first.answers.is_sorted()
+  require first.variant == 1 and not first.all_letters().is_sorted()
 
   claim result.size >= 1 and result[0] == first
-  claim every i, each in result { each.variant == i + 1 and not each.answers.is_sorted() }
+  claim every i, each in result { each.variant == i + 1 and is_shuffled(each) }
   claim every each in result { has_same_scene(first, each) }
   claim every i, own in result {
     every j, other in result { i == j or copying_fails(own, other) }
   }
 
   var found: List<Puzzle> = [first]
-  for shuffle in shuffles {
-    if shuffle.pictures.size != first.spots.size { continue }
+  for shuffle in shuffles_for(first) {
     number = VariantNumber.of(found.size + 1) else break
     if number == first.spots.size { break }
 
@@ -51,8 +93,9 @@ pub fn all_of(first: Puzzle) -> List<Puzzle> uses nothing {
     if next.answers.is_sorted() { continue }
 
     if not first.spots.all(spot => next.spots.has(spot))
+        or not have_same_pictures(first, next)
         or not found.all(earlier => have_nothing_alike(earlier, next)) {
-      panic("a shuffle keeps the spots, and has nothing in common with another")
+      panic("a shuffle keeps the spots and pictures, and has nothing in common with another")
     }
 
     found.push(next)
@@ -61,25 +104,52 @@ pub fn all_of(first: Puzzle) -> List<Puzzle> uses nothing {
   found
 }
 
+fn shuffles_for(first: Puzzle) -> List<Shuffle> {
+  if first.spare is none {
+    return shuffles.filter(shuffle => shuffle.pictures.size == first.spots.size)
+  }
+
+  sets_with_spare.first_where(set => set.all(shuffle => {
+    shuffle.pictures.size == first.spots.size
+      and not shuffle.new_letters(first)[..first.answers.size].is_sorted()
+  })) else panic("with four spots or more, some set suits any answers")
+}
+
+// Returns the variant's answers, followed by its spare if there is one.
+fn Shuffle.new_letters(self, first: Puzzle) -> List<Size> {
+  @letters.map(view => first.all_letters()[view])
+}
+
 fn Shuffle.apply(self, first: Puzzle, number: VariantNumber) -> Puzzle {
   claim every spot in result.spots { first.spots.has(spot) }
 
-  answers = @letters.map(view => first.answers[view])
+  letters = @new_letters(first)
   var spots = copy first.spots
-  for view, letter in answers { spots[letter] = first.spots[first.answers[@pictures[view]]] }
-  Puzzle.of(first.village, first.level, spots, answers, number)
+  for view, letter in letters {
+    spots[letter] = first.spots[first.all_letters()[@pictures[view]]]
+  }
+
+  views = first.answers.size
+  Puzzle.of(first.village, first.level, spots, letters[..views], number, letters.get(views))
     else panic("a fair puzzle is fair with any letters and numbers")
 }
 
+fn have_same_pictures(a: Puzzle, b: Puzzle) -> Bool {
+  claim result == (has_pictures_of(a, b) and has_pictures_of(b, a))
+
+  a.answers.all(own => b.answers.any(other => a.spots[own] == b.spots[other]))
+    and b.answers.all(own => a.answers.any(other => b.spots[own] == a.spots[other]))
+}
+
 fn have_nothing_alike(a: Puzzle, b: Puzzle) -> Bool {
-  require a.spots.size == b.spots.size
+  require a.spots.size == b.spots.size and a.answers.size == b.answers.size
 
   claim if result { copying_fails(a, b) and copying_fails(b, a) }
 
-  for i, spot in a.spots {
-    if spot == b.spots[i]
-        or a.answers[i] == b.answers[i]
-        or a.spots[a.answers[i]] == b.spots[b.answers[i]] {
+  for view, answer in a.answers {
+    if a.spots[answer] == b.spots[answer]
+        or answer == b.answers[view]
+        or a.spots[answer] == b.spots[b.answers[view]] {
       return false
     }
   }
@@ -87,13 +157,28 @@ fn have_nothing_alike(a: Puzzle, b: Puzzle) -> Bool {
   true
 }
 
-// Whether the two have one village and level, and their pictures are from the same places.
+// Whether the answers are out of the letters' order. Variant 1 keeps the answers that it has with
+// no spare, so they may be A B D, but never A B C.
+pub spec fn is_shuffled(own: Puzzle) -> Bool {
+  not own.answers.is_sorted()
+    or (own.variant == 1 and own.spare is some(spare) and not (own.answers + [spare]).is_sorted())
+}
+
+// Whether the two have one village and level, the same spots, and pictures from the same ones.
 pub spec fn has_same_scene(a: Puzzle, b: Puzzle) -> Bool {
   a.village == b.village
     and a.level == b.level
     and a.spots.size == b.spots.size
     and (every spot in a.spots { b.spots.has(spot) })
     and (every spot in b.spots { a.spots.has(spot) })
+    and has_pictures_of(a, b)
+    and has_pictures_of(b, a)
+}
+
+spec fn has_pictures_of(own: Puzzle, other: Puzzle) -> Bool {
+  every theirs in other.answers {
+    any answer in own.answers { own.spots[answer] == other.spots[theirs] }
+  }
 }
 
 // Whether a pupil with `own` gets none right from the true answers to `other`. If one of their

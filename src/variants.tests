@@ -36,6 +36,30 @@ test "whatever the answers are, there are enough variants, and no two have anyth
   }
 }
 
+test "with a spare, there are as many variants, which leave out one picture and share no answer" {
+  set_time_limit(120s)
+  (spots, wanted, spare_letters) = each((4, 3, 2), (5, 4, 4), (6, 4, 4))
+  made = maker.make(3, :medium, spots)
+  for answers in orders_of(spots).filter(order => not order.is_sorted()) {
+    whole = Puzzle.of(made.village, :medium, made.spots, answers) else panic("it's fair")
+    found = all_of(whole.without_last_view())
+    expect found.size == wanted and found[0] == whole.without_last_view()
+    expect not found[1..].any(one => one.answers.is_sorted())
+
+    for one in found {
+      expect one.spare is some(spare) and one.spots[spare] == made.spots[answers[spots - 1]]
+    }
+
+    expect Set.of(found.map(one => one.spare)).size == spare_letters
+    expect found[0].spare != found[1].spare
+    for view in 0..spots - 1 {
+      expect Set.of(found.map(one => one.answers[view])).size == wanted
+      expect Set.of(found.map(one => one.spots[one.answers[view]])).size == wanted
+      expect Set.of(found.map(one => one.spots.find(made.spots[answers[view]]))).size == wanted
+    }
+  }
+}
+
 test "on paper, variants have one set of pictures, each with a new number and letter" (
   sample: Sample,
 ) {
@@ -60,9 +84,10 @@ test "on paper, variants have one set of pictures, each with a new number and le
   expect letters.all((_, seen) => seen.size == found.size)
 }
 
+fn outline_of(spots: maker.SpotCount) -> Text { outline(maker.make(3, :medium, spots)) }
+
 // Gives each variant's answers, and then the first variant's letter for each of its spots.
-fn outline_of(spots: maker.SpotCount) -> Text {
-  first = maker.make(3, :medium, spots)
+fn outline(first: Puzzle) -> Text {
   all_of(first)
     .map(one => {
       places = one.spots.filter_map(spot => first.spots.find(spot))
@@ -77,4 +102,22 @@ test outline_of {
   4 => "ABDC/ABCD DCAB/CDAB CDBA/BADC"
   5 => "ABCED/ABCDE CEDAB/DABEC DABCE/EDACB BCEDA/CEDBA"
   6 => "AFBCED/ABCDEF EBCDAF/DCEAFB FDAECB/FABEDC BCFADE/BEAFCD"
+}
+
+fn outline_with_spare(letters: Str) -> Text {
+  made = maker.make(3, :medium, letters.size)
+  answers: List<Size> = letters.bytes.map(letter => letter - 'A')
+  whole = Puzzle.of(made.village, :medium, made.spots, answers) else panic("it's fair")
+  outline(whole.without_last_view())
+}
+
+// The same goes for these. There's one for each set of shuffles.
+test outline_with_spare {
+  "ABDC"   => "ABD/ABCD DAC/DCAB CDA/BCDA"
+  "BCAD"   => "BCA/ABCD ADC/CDBA CAD/BDAC"
+  "BDAC"   => "BDA/ABCD CBD/CADB DCB/CDBA"
+  "ABCED"  => "ABCE/ABCDE CEAD/EDBCA BCDA/BCEAD DAEB/CADEB"
+  "BDECA"  => "BDEC/ABCDE EADB/BEACD DBCA/DCBEA ACBE/CDEAB"
+  "ABCDFE" => "ABCDF/ABCDEF CDABE/DFBACE BFDEA/BCEFAD ECFAB/CAFEDB"
+  "CDABEF" => "CDABE/ABCDEF ABCFD/DCBAFE BFDEC/FADECB DAECF/EFABDC"
 }
