@@ -69,8 +69,10 @@ fn page(puzzle: Puzzle, seed: Int, names_variant: Bool) -> Html {
     title.add(" · {puzzle.level.name} · variant {puzzle.variant}")
   }
 
-  answers =
+  var answers =
     List.filled_by(puzzle.answers.size, view => "{view + 1}: {map.letter(puzzle.answers[view])}")
+  if puzzle.spare is some(spare) { answers.push("spare: {map.letter(spare)}") }
+
   var parts: List<Html> = [
     svg.text(vec2(12.0, 14.0), title, Font {
       size: if names_variant { 5.0 } else { 6.0 },

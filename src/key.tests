@@ -16,16 +16,18 @@ fn passes_through(group: Node, place: Xy) -> Bool {
   (points[1] - points[0]).normalize_or_zero().cross(place - points[0]).abs() < 0.03
 }
 
-fn expect_true_key(seed: Int, level: Level, count: maker.SpotCount) {
-  for made in variants.all_of(maker.make(seed, level, count)) { expect_true_variant(made, seed) }
+fn expect_true_key(seed: Int, level: Level, count: maker.SpotCount, has_spare: Bool = false) {
+  for made in variants.all_of(maker.make(seed, level, count, has_spare)) {
+    expect_true_variant(made, seed, has_spare)
+  }
 }
 
-fn expect_true_variant(made: Puzzle, seed: Int) {
+fn expect_true_variant(made: Puzzle, seed: Int, has_spare: Bool) {
   sheet_page = reader.parse(sheet.draw(made, seed))
   sheet_plan = Plan(sheet_page.all_named("map")[0])
   key_page = reader.parse(draw(made, seed))
   cards = key_page.all_named("card")
-  expect cards.size == made.spots.size
+  expect cards.size == if has_spare { made.spots.size - 1 } else { made.spots.size }
 
   var answers = List<Text>()
   for i, view in sheet_page.all_named("view") {
@@ -63,7 +65,9 @@ fn expect_true_variant(made: Puzzle, seed: Int) {
   }
 
   expect reader.solve(sheet_page) == answers
-  expect key_page.words().has(answers.join(" · "))
+  unused = sheet_plan.spots.keys().filter(letter => not answers.any(one => one.ends_with(letter)))
+  expect unused.size == if has_spare { 1 } else { 0 }
+  expect key_page.words().has((answers + unused.map(letter => "spare: {letter}")).join(" · "))
 }
 
 test "the key's letters, reasons and lines are true of the sheet" {
@@ -74,6 +78,11 @@ test "the key's letters, reasons and lines are true of the sheet" {
 test "and are for the largest sheets" {
   set_time_limit(120s)
   expect_true_key(1, each(Level.all), 6)
+}
+
+test "and are with a spare, which the key names, and rules out for every view" {
+  set_time_limit(120s)
+  expect_true_key(each(3, 13), each(Level.all), each(4, 5, 6), has_spare: true)
 }
 
 test "each map is the sheet's, turned to put its spot at the bottom" (sample: Sample) {

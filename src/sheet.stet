@@ -17,6 +17,7 @@ const map_size = 124.0
 
 const title = "Where was I standing?"
 const task = "I stopped at each lettered spot on the road, and drew the village. Write each spot's letter beside its view."
+const task_with_spare = "I drew the village from the lettered spots on the road, but one spot has no view. Beside each view, write its spot's letter."
 
 table hint(level: Level) -> Str {
   :easy or :medium => "Go by the order of the landmarks, from left to right. Some may be hidden, but you can do without them."
@@ -51,7 +52,9 @@ fn heading() -> Html {
 fn body(puzzle: Puzzle, seed: Int) -> Html {
   scenery = Scenery(puzzle.village, seed)
   Html.join([
-    svg.text(vec2(margin, 23.2), task, Font { size: 3.2 }),
+    svg.text(vec2(margin, 23.2), if puzzle.spare is none { task } else { task_with_spare }, Font {
+      size: 3.2,
+    }),
     svg.text(vec2(margin, 27.6), hint(puzzle.level), Font { size: 3.2 }),
     draw_map(puzzle, scenery),
     legend(puzzle.village.landmarks),
@@ -144,5 +147,6 @@ fn views(puzzle: Puzzle, scenery: Scenery) -> Html {
 pub fn footer(puzzle: Puzzle, seed: Int) -> Html {
   var options = "seed {seed} · level {puzzle.level.name} · {puzzle.spots.size} spots"
   if puzzle.variant > 1 { options.add(" · variant {puzzle.variant}") }
+  if puzzle.spare is not none { options.add(" · spare") }
   svg.text(vec2(198.0, 291.0), options, Font { size: 2.4, anchor: :end, color: svg.faint_ink })
 }

@@ -189,6 +189,43 @@ test "each row of the legend has one landmark's name, symbol and picture" (sampl
   }
 }
 
+// Returns the lines of a page, but for its instructions and its foot.
+fn drawing_of(page: Str) -> List<Text> {
+  page.lines()
+    .filter(line => not line.contains("lettered spot") and not line.contains(">seed "))
+    .map(line => copy line)
+}
+
+test "a spare takes away the last view with its heading and box, and nothing else that's drawn" {
+  set_time_limit(120s)
+  whole = maker.make(3, each(Level.all), each(4, 5, 6))
+  before = drawing_of(draw(whole, 3))
+  last_view =
+    before.find_where(line => line.contains(">View {whole.spots.size}<")) else panic("no last view")
+  expect drawing_of(draw(whole.without_last_view(), 3)) == before[..last_view] + ["</svg>"]
+}
+
+test "only a sheet with a spare says so, in its instructions and at its foot" {
+  has_spare = each(false, true)
+  words = reader.parse(draw(maker.make(3, each(Level.all), 4, has_spare), 3)).words()
+  expect words[2].contains("one spot has no view") == has_spare
+  expect words.filter(line => line.contains("spare"))
+    == if has_spare { words.last_items(1) } else { [] }
+  expect words[words.size - 1].ends_with("4 spots · spare") == has_spare
+}
+
+test "nothing but the pictures says which spot is the spare" {
+  made = maker.make(3, :medium, 4)
+  pages = List.filled_by(4, spare => {
+    answers = [2, 0, 3, 1].filter(letter => letter != spare).map(letter => Size(letter))
+    one = Puzzle.of(made.village, :medium, made.spots, answers, spare: spare)
+      else panic("it's fair")
+    reader.parse(draw(one, 3)).children[0].children.filter(node => node.name() != "view")
+  })
+
+  expect pages.all(page => page == pages[0])
+}
+
 test "each pupil's page is their variant's sheet, with their name added" {
   pupils = roster.parse("Amira: easy\nBen\nCara\nDev: hard\nEli\nBen\nGus: easy", :medium)
   handouts = handout.deal(pupils, 3, 6, 3)
