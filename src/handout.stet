@@ -13,11 +13,22 @@ pub fn deal(
   seed: Int,
   spots: SpotCount,
   variant_count: VariantNumber,
+  has_spare: Bool = false,
 ) -> List<Handout> uses nothing {
   require variant_count < spots
 
   claim result.size == pupils.size
   claim every seat, own in result { is_dealt(pupils, seat, own, spots, variant_count) }
+  claim every own in result { (own.puzzle.spare is not none) == has_spare }
+
+  // All the pupils at one level get pictures of one village, from the same places.
+  claim every own in result {
+    every other in result {
+      if own.puzzle.level == other.puzzle.level {
+        variants.has_same_scene(own.puzzle, other.puzzle)
+      }
+    }
+  }
 
   // Two pupils at one level have the very same puzzle, or else can't get one right by copying.
   claim every own in result {
@@ -34,7 +45,7 @@ pub fn deal(
 
   var made = Map<Level, List<Puzzle>>(), handouts = List<Handout>()
   for seat, pupil in pupils {
-    invariant every level, found in made { are_variants(found, level, spots) }
+    invariant every level, found in made { are_variants(found, level, spots, has_spare) }
     invariant handouts.size == seat
     invariant every at, own in handouts { is_dealt(pupils, at, own, spots, variant_count) }
     invariant every own in handouts {
@@ -42,7 +53,7 @@ pub fn deal(
     }
 
     if not made.has(pupil.level) {
-      made[pupil.level] = variants.all_of(maker.make(seed, pupil.level, spots))
+      made[pupil.level] = variants.all_of(maker.make(seed, pupil.level, spots, has_spare))
     }
 
     turn = pupils[..seat].count(earlier => earlier.level == pupil.level)
@@ -61,15 +72,17 @@ spec fn is_dealt(pupils: [Pupil], seat: Int, own: Handout, spots: Int, variant_c
     and own.puzzle.spots.size == spots
     and own.puzzle.variant
       == 1 + pupils[..seat].count(other => other.level == pupils[seat].level) % variant_count
-    and not own.puzzle.answers.is_sorted()
+    and variants.is_shuffled(own.puzzle)
 }
 
-spec fn are_variants(found: [Puzzle], level: Level, spots: Int) -> Bool {
+spec fn are_variants(found: [Puzzle], level: Level, spots: Int, has_spare: Bool) -> Bool {
   every i, own in found {
     own.level == level
       and own.spots.size == spots
       and own.variant == i + 1
-      and not own.answers.is_sorted()
+      and (own.spare is not none) == has_spare
+      and variants.is_shuffled(own)
+      and (every other in found { variants.has_same_scene(own, other) })
       and every j, other in found { i == j or variants.copying_fails(own, other) }
   }
 }

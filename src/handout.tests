@@ -14,11 +14,12 @@ test "each level's pupils take the variants in turn, then start again" {
 test "a variant is the same whoever is listed, and however many are asked for" (
   levels: Levels,
   count: VariantNumber,
+  has_spare: Bool,
 ) {
   set_time_limit(120s)
-  alone = Map.of(Level.all, level => (level, variants.all_of(maker.make(3, level, 6))))
+  alone = Map.of(Level.all, level => (level, variants.all_of(maker.make(3, level, 6, has_spare))))
   pupils = class_of(levels)
-  handouts = deal(pupils, 3, 6, count)
+  handouts = deal(pupils, 3, 6, count, has_spare)
   expect handouts.size == pupils.size
 
   var next = Map.of(Level.all, level => (level, 0))

@@ -14,7 +14,8 @@ import ./variants
 data Options {
   seed: Int?,                // repeats a puzzle; without it, you get a new one
   level: Level = :medium,    // how alike the views are
-  spots: SpotCount = 6,      // how many spots and views
+  spots: SpotCount = 6,      // how many lettered spots
+  spare: Bool,               // leave one spot without a view; needs 4 spots or more
   class: cli.File?,          // a line for each pupil, as in "Ben: easy"; the pages are then HTML
   variants: VariantNumber?,  // how many variants each level of a class gets; 2 by default
   variant: VariantNumber?,   // which lettering and numbering to use; the first by default
@@ -22,7 +23,8 @@ data Options {
   key: cli.File?,            // where to save the answer key, as SVG
   answers: Bool,             // print the marking list, in place of the sheet
 }
-  where variants is none or class is not none, "--variants needs --class",
+  where not spare or spots >= 4, "--spare needs at least 4 spots",
+    variants is none or class is not none, "--variants needs --class",
     variant is none or class is none, "--variant can't go with --class",
     (variants else 2) < spots, "--variants must be less than the number of spots",
     (variant else 1) < spots, "--variant must be less than the number of spots"
@@ -56,7 +58,7 @@ table SameFile      | message: LogLine {
 // Without a class, there's one handout.
 fn hand_out(options: Options, seed: Int) -> List<Handout> {
   list = options.class?.path() else {
-    first = maker.make(seed, options.level, options.spots)
+    first = maker.make(seed, options.level, options.spots, options.spare)
     return [Handout { name: "-", puzzle: variants.all_of(first)[(options.variant else 1) - 1] }]
   }
 
@@ -65,7 +67,7 @@ fn hand_out(options: Options, seed: Int) -> List<Handout> {
     fail SameFile.page_and_class
   }
 
-  handout.deal(pupils, seed, options.spots, options.variants else 2)
+  handout.deal(pupils, seed, options.spots, options.variants else 2, options.spare)
 }
 
 fn write_all(options: Options, handouts: [Handout], seed: Int) {

@@ -308,3 +308,97 @@ test "a class's key never replaces its sheets" with scenarios {
     expect run_class("Amira\nBen\n", "--seed 3").stdout == read_file("s.html")
   })
 }
+
+test "--spare leaves the last letter off the marking list" with scenarios {
+  with_tool(() => {
+    (options, stdout) = each(
+      ("--seed 3", "seed 3\n-\tmedium\t1\tA F B C E\n"),
+      ("--seed 13 --spots 4 --variant 1", "seed 13\n-\tmedium\t1\tA B D\n"),
+    )
+
+    expect run_command("{options} --spare --answers") == CommandResult { stdout }
+  })
+}
+
+test "with --spare, the key names the spare, and the foot of both pages says so" with scenarios {
+  with_tool(() => {
+    (option, letters, line, foot) = each(
+      ("", "1\tC A D", "1: C · 2: A · 3: D · spare: B", "4 spots · spare"),
+      ("--variant 2", "2\tD C B", "1: D · 2: C · 3: B · spare: A", "4 spots · variant 2 · spare"),
+    )
+
+    pages = "--sheet sheet.svg --key key.svg"
+    expect run_command("--seed 7 --level hard --spots 4 --spare --answers {pages} {option}")
+      == CommandResult { stdout: "seed 7\n-\thard\t{letters}\n" }
+
+    sheet_page = reader.parse(read_file("sheet.svg") else panic("no sheet"))
+    key_words = reader.parse(read_file("key.svg") else panic("no key")).words()
+    expect line.starts_with("{reader.solve(sheet_page).join(" · ")} · spare")
+      and key_words.has(line)
+    expect sheet_page.words().last() == "seed 7 · level hard · {foot}"
+    expect key_words.last() == sheet_page.words().last()
+  })
+}
+
+test "--spare is refused with three spots, and nothing is written" with scenarios {
+  with_tool(() => {
+    write_file("class.txt", "Amira\nBen\n")
+    more = each("", "--sheet s --key k", "--class class.txt --sheet s --key k", "--variant 3")
+    result = run_command("--seed 3 --spots 3 --spare --answers {more}")
+    expect result.exit_code == 2 and result.stdout == "" and result.stderr.contains("--spare")
+    expect read_file("s") is none and read_file("k") is none
+  })
+}
+
+test "--spare works at every level of a class" with scenarios {
+  with_tool(() => {
+    options = "--seed 21 --spare --answers --sheet sheets.html --key key.html"
+    expect run_class("Amira: easy\nBen\nChloé: hard\n", options) == CommandResult {
+      stdout: "seed 21\nAmira\teasy\t1\tF A D B E\nBen\tmedium\t1\tB F C E D\nChloé\thard\t1\tA E B C F\n",
+    }
+  })
+}
+
+test "and with just one variant" with scenarios {
+  with_tool(() => {
+    options = "--seed 5 --level easy --spots 5 --variants 1 --spare --answers"
+    expect run_class("Amira\nBen: hard\nCara\n", options) == CommandResult {
+      stdout: "seed 5\nAmira\teasy\t1\tB E C D\nBen\thard\t1\tA D C E\nCara\teasy\t1\tB E C D\n",
+    }
+  })
+}
+
+test "with --spare, a level's sheets have the same pictures, and copying gets none right"
+    with scenarios {
+  with_tool(() => {
+    (spots, count) = each((4, 3), (5, 4), (6, 4))
+    options = "--seed 13 --spots {spots} --variants {count} --spare --answers --sheet s --key k"
+    lines = run_class("Al\n".repeat(count), options).stdout.lines().map(line => copy line)
+    sheets = reader.pages_of(read_file("s") else panic("no sheets")).map(one => reader.parse(one))
+    keys = reader.pages_of(read_file("k") else panic("no key")).map(one => reader.parse(one))
+    expect sheets.size == count and keys.size == 1 + count
+    expect keys[0].words().count(word => word.starts_with("View ")) == spots - 1
+
+    var pictures = Map<List<Text>, List<(Int, Text)>>(), answers = Set<Text>()
+    for seat, page in sheets {
+      solved = reader.solve(page)
+      letters = solved.map(answer => copy answer.last_bytes(1))
+      expect solved == List.filled_by(spots - 1, view => "{view + 1}: {letters[view]}")
+      expect lines[1 + seat] == "Al\tmedium\t{seat + 1}\t{letters.join(" ")}"
+      expect keys[0].all_named("pupil")[seat].words()[3..] == letters
+      expect keys[1 + seat].words()[1].starts_with("{solved.join(" · ")} · spare: ")
+
+      answers.extend(solved)
+      for view, drawn in page.all_named("view") {
+        picture = drawn.all_tagged("polygon").map(node => node.line)
+        pictures.get_or_insert(picture, []).push((view, letters[view]))
+      }
+    }
+
+    expect pictures.size == spots - 1 and answers.size == (spots - 1) * count
+    for _, seen in pictures {
+      expect Set.of(seen.map(one => one.0)).size == count
+      expect Set.of(seen.map(one => one.1)).size == count
+    }
+  })
+}
