@@ -14,6 +14,11 @@ pub fn find_all(puzzle: Puzzle, own: Size) -> List<Reason> {
     other == own or any reason in result { reason.rules_out.has(other) }
   }
 
+  // No view is left open to the spare spot.
+  claim if puzzle.spare is some(spare) and puzzle.answers.has(own) {
+    any reason in result { reason.rules_out.has(spare) }
+  }
+
   claim every reason in result { is_true(puzzle, own, reason) }
 
   var reasons = List<Reason>()

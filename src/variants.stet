@@ -79,13 +79,21 @@ pub fn all_of(first: Puzzle) -> List<Puzzle> uses nothing {
 
   claim result.size >= 1 and result[0] == first
   claim every i, each in result { each.variant == i + 1 and is_shuffled(each) }
-  claim every each in result { has_same_scene(first, each) }
+  claim every each in result { (each.spare is none) == (first.spare is none) }
+  claim every own in result {
+    every other in result { has_same_scene(own, other) }
+  } by {
+    scene_is_shared(first, own, other)
+  }
+
   claim every i, own in result {
     every j, other in result { i == j or copying_fails(own, other) }
   }
 
   var found: List<Puzzle> = [first]
   for shuffle in shuffles_for(first) {
+    invariant every each in found { has_same_scene(first, each) }
+
     number = VariantNumber.of(found.size + 1) else break
     if number == first.spots.size { break }
 
@@ -173,6 +181,12 @@ pub spec fn has_same_scene(a: Puzzle, b: Puzzle) -> Bool {
     and (every spot in b.spots { a.spots.has(spot) })
     and has_pictures_of(a, b)
     and has_pictures_of(b, a)
+}
+
+proof fn scene_is_shared(first: Puzzle, a: Puzzle, b: Puzzle) {
+  require has_same_scene(first, a) and has_same_scene(first, b)
+
+  claim has_same_scene(a, b)
 }
 
 spec fn has_pictures_of(own: Puzzle, other: Puzzle) -> Bool {
