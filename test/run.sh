@@ -23,3 +23,11 @@ test "$(grep -c '^<svg xmlns' sheets.html)" = 40
 test "$(grep -c '^<svg xmlns' key.html)" = 13
 test "$(grep -c 'class="pupil"' key.html)" = 40
 test "$(grep -c '[A-F] [A-F] [A-F] [A-F] [A-F] [A-F]$' list)" = 40
+
+# With a spare, each of those pages has all six spots, and five views.
+"$PROGRAM" --seed 1 --class class.txt --variants 4 --spare --sheet sheets.html --key key.html --answers > list
+test "$(grep -c 'class="spot"' sheets.html)" = 240
+test "$(grep -c 'class="view"' sheets.html)" = 200
+test "$(grep -c 'class="card"' key.html)" = 60
+test "$(grep -c 'spare: [A-F]<' key.html)" = 12
+test "$(cut -f 4 list | grep -c '^[A-F] [A-F] [A-F] [A-F] [A-F]$')" = 40
