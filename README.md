@@ -21,6 +21,18 @@ each page gives its seed, level and number of spots, which make the same sheet a
 
 An easy sheet with six spots can take a few seconds to find. The rest take under a second.
 
+## A spare spot
+    out/standing --spare --sheet sheet.svg --key key.svg
+
+`--spare` leaves one lettered spot without a view, so that even the last view is a real choice. It
+needs four spots or more, and `--spots` counts the spare. The sheet is the plain one without its last
+view, and says that one spot has none. The key's line of answers ends with the spare's letter, as in
+`spare: D`, and the foot of both says `spare`. On a hard sheet, a view's twin may be the spare spot.
+
+It also works with all the options below. Every variant leaves out the same picture, and the marking
+list gives just the views' letters. Variants 2 to 4 have other letters and numbers than they do
+without `--spare`, so that copying still gets none right.
+
 ## A whole class
     out/standing --class class.txt --sheet sheets.html --key key.html
     out/standing --class class.txt --seed 7 --variants 3 --answers
@@ -46,13 +58,13 @@ their level gets none right.
 | `--answers` | Prints the marking list in place of the sheet: the seed, then each pupil's name, level, variant and letters, with tabs between. `--sheet` and `--key` are still saved. |
 
 N is from 1 to 4, and less than the number of spots. To make the same pages or list again, give the
-same class list, `--seed`, `--level`, `--spots` and `--variants`.
+same class list, `--seed`, `--level`, `--spots`, `--spare` and `--variants`.
 
 ## How sure it is
 **Checked on every run.** A search proposes a village and its spots, and they're checked before
 anything is drawn. It's proved that no puzzle or variant can skip that check, and that in any which
 passes:
-- No two landmarks are of one kind, and there's one view from each spot.
+- No two landmarks are of one kind, and there's one view from each spot but the spare, which has none.
 - Every spot is on the road, and no two are in the same stretch of it.
 - Each view matches its own spot and no other, going only by the landmarks that are in full view. A
   landmark is in full view if no sight line touches both it and a nearer building, or for a fence, a
@@ -63,23 +75,26 @@ passes:
   order, with no landmark's middle hidden from either.
 
 The variants come from a table, and are checked against each other on every run. It's proved that in
-any which pass, the village and the spots are the same, and that between any two, no picture has the
-same number or the same letter, and no view number has the same answer.
+any which pass, the village and the spots are the same, the views are from the same spots, and that
+between any two, no picture has the same number or the same letter, and no view number has the same
+answer.
 
 **Proved.**
 - The puzzle has the level and the number of spots that the search was asked for, and its level's
-  number of landmarks. The views are never in the letters' order, in any variant.
+  number of landmarks. It has one spare spot if it was asked for one, and otherwise none.
+- The views are never in the letters' order, but for variant 1 with a spare. That may have answers
+  such as A B D, though never A B C.
 - Each pupil that was read from the list is dealt a puzzle of their level, and each level's pupils
-  take the variants in turn. Two pupils at one level have the very same puzzle, or else neither gets
-  one right by copying the other's true answers, by view number or by picture. That rests on the
-  check of the variants, above.
+  take the variants in turn. Two pupils at one level have views of one village from the same places.
+  They have the very same puzzle, or else neither gets one right by copying the other's true answers,
+  by view number or by picture. That rests on the check of the variants, above.
 - No view has the middle of more than one landmark hidden. A landmark whose middle is clear may still
   be nearly out of sight between two buildings. It's only tested that the key calls it obscured, and
   that a hard sheet has none.
 - The stretches cover the road. Each has one order at all of its points, which differs from the next
   stretch's.
-- The reasons that are worked out for the key rule out every other spot, each by a pair that really
-  is swapped there and is in full view from both.
+- The reasons that are worked out for the key rule out every other spot, including the spare, each
+  by a pair that really is swapped there and is in full view from both.
 
 The claims take their words for sight from src/rules.stet, which calls none of the code that it
 judges.
@@ -93,14 +108,18 @@ without drawing anything.
 - The layout: the landmarks' shapes, that the nearer middle really is in front, and that the whole
   village is ahead of you from anywhere on the road.
 - That the search finds a puzzle, that its spots are spaced out, that variant 1 letters them along
-  the road, and that a seed repeats, with the bytes that it had before there were variants.
-- That the table has enough variants that pass. That's tried for every order of the answers.
+  the road, and that a seed repeats, with the bytes that it had before there were variants or spares.
+- That the table has enough variants that pass. That's tried for every order of the answers, with
+  a spare and without.
+- That `--spare` takes just the last view from variant 1's page, that nothing on the sheet shows which
+  spot is the spare, and that the key names it.
 - That a variant is the same whoever is listed, and however many are asked for.
 - The options, reading the class list and saving the files. That includes that neither the key nor
   the marking list lands in the sheet's file, and that `--sheet` and `--key` can't replace the class
   list.
-- The marking list, and that each pupil's page has their own name and puzzle. Chromium is used to
-  count the pieces of paper that a class prints on. No other browser has been tried.
+- The marking list, and that each pupil's page has their own name and puzzle, with the same
+  pictures as the others at their level. Chromium is used to count the pieces of paper that a class
+  prints on. No other browser has been tried.
 - The pages. A separate reader in the tests solves finished sheets from their SVG alone. It's also
   used to check the headings, labels, legend, north arrows and scale bar, each picture's perspective
   against the map, and the key's letters, numbers, lists, reasons, lines and stretches.
