@@ -72,27 +72,28 @@ passes:
 - Any two spots are told apart by swapped pairs that are in full view from both, and overlap from
   neither. There are at least three on an easy sheet, two on a medium one and one on a hard one.
 - On a hard sheet, each spot has a twin from which one pair is swapped and every other pair keeps its
-  order, with no landmark's middle hidden from either.
+  order, with no landmark's middle hidden from either. The twin may be the spare, which has no view.
 
-The variants come from a table, and are checked against each other on every run. It's proved that in
-any which pass, the village and the spots are the same, the views are from the same spots, and that
-between any two, no picture has the same number or the same letter, and no view number has the same
-answer.
+A level's variants are also checked against each other on every run. It's proved that any two which
+pass:
+- Have the same village and spots, and views from the same places.
+- Never give a picture the same number or the same letter, or a view number the same answer. So a
+  pupil who copies the true answers to the other variant gets none right.
 
 **Proved.**
 - The puzzle has the level and the number of spots that the search was asked for, and its level's
   number of landmarks. It has one spare spot if it was asked for one, and otherwise none.
-- The views are never in the letters' order, but for variant 1 with a spare. That may have answers
-  such as A B D, though never A B C.
+- The answers are never in alphabetical order, except in variant 1 with a spare. There they may be,
+  but only if they skip a letter, as A B D and A B C D F do.
 - Each pupil that was read from the list is dealt a puzzle of their level, and each level's pupils
-  take the variants in turn. Two pupils at one level have views of one village from the same places.
-  They have the very same puzzle, or else neither gets one right by copying the other's true answers,
-  by view number or by picture. That rests on the check of the variants, above.
+  take the variants in turn. Two pupils at one level have either the very same puzzle, or two variants
+  that passed the check above.
 - No view has the middle of more than one landmark hidden. A landmark whose middle is clear may still
-  be nearly out of sight between two buildings. It's only tested that the key calls it obscured, and
-  that a hard sheet has none.
-- The stretches cover the road. Each has one order at all of its points, which differs from the next
-  stretch's.
+  be nearly out of sight. If it's between two buildings, it's only tested that the key calls it
+  obscured, and that a hard sheet has none. If it's a fence that's partly behind the other fence, the
+  key may list it as visible.
+- The road is divided into stretches. The landmarks, hidden or not, keep one order along each, and the
+  next stretch has another.
 - The reasons that are worked out for the key rule out every other spot, including the spare, each
   by a pair that really is swapped there and is in full view from both.
 
@@ -100,8 +101,9 @@ The claims take their words for sight from src/rules.stet, which calls none of t
 judges.
 
 **Where the proofs stop.** They're about the plan of the village, and not the pages. Heights don't
-count, and of two landmarks, the nearer is the one whose middle is nearer. They don't say that the
-search ends, or that what it proposes passes the check. If that ever failed, the program would stop
+count, and of two landmarks, the nearer is the one whose middle is nearer. The road is a row of points
+about 1.5 m apart, so a stretch that fits between two of them is missed. The proofs don't say that the
+search ends, or that a puzzle or variant passes its check. If one ever failed, the program would stop
 without drawing anything.
 
 **Only tested.**
@@ -109,8 +111,8 @@ without drawing anything.
   village is ahead of you from anywhere on the road.
 - That the search finds a puzzle, that its spots are spaced out, that variant 1 letters them along
   the road, and that a seed repeats, with the bytes that it had before there were variants or spares.
-- That the table has enough variants that pass. That's tried for every order of the answers, with
-  a spare and without.
+- That there are enough variants that pass their check. That's tried for every order of the answers,
+  with a spare and without.
 - That `--spare` takes just the last view from variant 1's page, that nothing on the sheet shows which
   spot is the spare, and that the key names it.
 - That a variant is the same whoever is listed, and however many are asked for.
