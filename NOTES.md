@@ -1,13 +1,7 @@
 # Notes
 
 ## Open questions about the spec
-- **With `--spare`, may a later variant differ from today's by more than a view?** Here it does.
-  Just closing the gap would give some pictures the same number in two variants, and some numbers the
-  same answer, against rule 7. So variants 2 to 4 have their own letters and numbers, and a key that
-  was made without `--spare` doesn't fit them.
-- **May two variants give the spare the same letter?** Here only variants 2 and 3 of a sheet with four
-  spots do. With three variants of three views, rule 7 leaves no way to give it three letters. The
-  spare's letter is no view's answer, so copying still gets none right.
+None.
 
 ## Rules that must always hold
 1. Each view matches exactly one lettered spot, by the order of its visible landmarks alone.
@@ -45,6 +39,8 @@
   with `--spare` can have answers that rise all the way, as A B D does.
 - Between two variants of a level, no picture has the same number or the same letter, and no view
   number has the same answer. Two levels have different pictures, but their letters can agree.
+- With `--spare`, two variants may give the spare one letter, which is no view's answer. Only variants
+  2 and 3 of a sheet with four spots do.
 - With `--spare`, the views keep the size and the lens that they have without it.
 - A name on the map is nearer to its own landmark than to any other, if any side has room for that.
 - All the views on a page have one lens, and are seen from 4.5 m up.
