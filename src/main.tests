@@ -196,6 +196,23 @@ test "the marking list has a line for each pupil" with scenarios {
   })
 }
 
+test "there's no marking list for a village that nobody has" with scenarios {
+  with_tool(() => {
+    write_file("class.txt", "Amira\nBen\n")
+    result = run_command(
+      each(
+        "--answers",
+        "--spots 3 --answers --key key.svg",
+        "--class class.txt --answers",
+        "--class class.txt --answers --key key.html",
+      )
+    )
+
+    expect result.exit_code == 2 and result.stdout == "" and result.stderr.contains("--seed")
+    expect read_file("key.svg") is none and read_file("key.html") is none
+  })
+}
+
 test "two pupils at one level get two variants, each with every view" with scenarios {
   with_tool(() => {
     expect run_class("Amira\nBen\n", "--seed 21 --answers") == CommandResult {
