@@ -31,6 +31,19 @@ data Options {
 
 Options is cli.Cli { level as "--level" }
 
+// A marking list, printed or in a class's key, is for sheets that the teacher has.
+claim before marking.as_text(_, seed) {
+  any cli.read<Options>(_, _, _, _, _) returned options {
+    options.seed == seed or (options.sheet is not none and write_sheet(options, _, seed) returned _)
+  }
+}
+
+claim before marking.as_page(_, seed) {
+  any cli.read<Options>(_, _, _, _, _) returned options {
+    options.seed == seed or write_sheet(options, _, seed) returned _
+  }
+}
+
 fn main() -> u8 {
   options = cli.read<Options>("standing") catch e { return cli.report(e) }
 
@@ -97,15 +110,7 @@ fn write_pages(options: Options, handouts: [Handout], seed: Int) {
 
   is_class = options.class is not none
   has_sheet = options.sheet is not none or not options.answers
-  if has_sheet {
-    pages = if is_class {
-      sheet.draw_class(handouts, seed)
-    } else {
-      sheet.draw(handouts[0].puzzle, seed)
-    }
-
-    io.save_or_print(options.sheet?.path(), add => add(pages))
-  }
+  if has_sheet { write_sheet(options, handouts, seed) }
 
   key_file = options.key else return
 
@@ -115,4 +120,14 @@ fn write_pages(options: Options, handouts: [Handout], seed: Int) {
 
   keys = if is_class { key.draw_class(handouts, seed) } else { key.draw(handouts[0].puzzle, seed) }
   io.save_or_print(key_file.path(), add => add(keys))
+}
+
+fn write_sheet(options: Options, handouts: [Handout], seed: Int) {
+  pages = if options.class is not none {
+    sheet.draw_class(handouts, seed)
+  } else {
+    sheet.draw(handouts[0].puzzle, seed)
+  }
+
+  io.save_or_print(options.sheet?.path(), add => add(pages))
 }
