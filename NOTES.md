@@ -20,6 +20,7 @@ None.
     Nothing on the sheet shows which it is.
 11. All the pupils at one level get the same pictures.
 12. Without `--spare`, every page and marking list is byte for byte what it was before that option.
+13. I never get a marking list unless I gave its seed or saved its sheets in the same run.
 
 ## Other rules
 - The road bends round the village, and every view looks in at it, with all the landmarks in frame.
@@ -54,6 +55,7 @@ None.
 - A long name is set smaller to fit its line, and is never cut short.
 - `--sheet` and `--key` replace files that exist. The sheet is written first. If the key's file is
   the one that the sheet was saved or printed to, it keeps the sheet, and the exit code is 2.
+- A class's key has its marking list even without `--seed` or `--sheet`, since its sheets are printed.
 - The marking list is printed last. If it would land in the sheet's file or the key's, both pages
   are still saved, the list isn't printed, and the exit code is 2.
 - The exit code is 1 if a page can't be written or the class list can't be read. It's 2 for wrong

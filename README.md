@@ -55,7 +55,7 @@ their level gets none right.
 |-|-|
 | `--variants N` | Sets how many variants each level of a class gets. It's 2 by default. |
 | `--variant N` | Makes one variant's SVG sheet and key, without `--class`. Variant 1 is the plain sheet, and the others give their number at the foot. |
-| `--answers` | Prints the marking list in place of the sheet: the seed, then each pupil's name, level, variant and letters, with tabs between. `--sheet` and `--key` are still saved. |
+| `--answers` | Prints the marking list in place of the sheet: the seed, then each pupil's name, level, variant and letters, with tabs between. `--sheet` and `--key` are still saved. It needs `--seed` or `--sheet`, so that the list is for sheets that you have. |
 
 N is from 1 to 4, and less than the number of spots. To make the same pages or list again, give the
 same class list, `--seed`, `--level`, `--spots`, `--spare` and `--variants`.
@@ -94,6 +94,9 @@ pass:
   key may list it as visible.
 - The road is divided into stretches. The landmarks, hidden or not, keep one order along each, and the
   next stretch has another.
+- A marking list is only made for the seed that you gave, or once that run's sheets have been
+  written. A printed list then needs `--sheet`, while the sheets that go with a class's key may have
+  been printed.
 - The reasons that are worked out for the key rule out every other spot, including the spare, each
   by a pair that really is swapped there and is in full view from both.
 

@@ -21,13 +21,15 @@ data Options {
   variant: VariantNumber?,   // which lettering and numbering to use; the first by default
   sheet: cli.File?,          // where to save the sheet, as SVG; without it, the sheet is printed
   key: cli.File?,            // where to save the answer key, as SVG
-  answers: Bool,             // print the marking list, in place of the sheet
+  answers: Bool,             // print the marking list, not the sheet; needs --seed or --sheet
 }
   where not spare or spots >= 4, "--spare needs at least 4 spots",
     variants is none or class is not none, "--variants needs --class",
     variant is none or class is none, "--variant can't go with --class",
     (variants else 2) < spots, "--variants must be less than the number of spots",
-    (variant else 1) < spots, "--variant must be less than the number of spots"
+    (variant else 1) < spots, "--variant must be less than the number of spots",
+    not answers or seed is not none or sheet is not none,
+    "--answers needs the --seed from the foot of your sheets, or --sheet to save new ones"
 
 Options is cli.Cli { level as "--level" }
 
