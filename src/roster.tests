@@ -61,3 +61,14 @@ test "no list gives a name that would break a line of the marking list" (list: T
     expect not pupil.name.bytes.any(byte => byte < ' ' or byte == ':')
   }
 }
+
+test "a line of invisible characters is blank, and before a colon they're a missing name" {
+  expect read_back("Amira\n{each("\u{200b}", "\u{feff}", " \u{feff} \u{ad}\r")}\nBen\n")
+    == ["Amira/hard", "Ben/hard"]
+  expect read_back("Amira\n\u{200b}\n\u{200b}: hard\nBen\n") fails Problem.bad_line(3, :no_name)
+}
+
+test "an invisible mark doesn't lengthen a name, or spoil a level" {
+  name = "Zoë Anne-Marie Château-Lefèvre\u{200e}"
+  expect read_back("{name}\nBen: easy\u{200e}\n") == ["{name}/hard", "Ben/easy"]
+}

@@ -256,3 +256,8 @@ test "any name fits the Name line, and only a long one is smaller" {
   expect 15.0 < shown.place().y < 17.0
   expect shown.number("font-size") > if count == 30 { 1.6 } else { 4.0 }
 }
+
+test "an invisible mark takes no room on the Name line" {
+  expect name_on_page("Ben\u{200e}").number("textLength")
+    == name_on_page("Ben").number("textLength")
+}
