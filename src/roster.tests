@@ -1,3 +1,6 @@
+import sim
+import ./samples { draw_invisible, draw_pasted }
+
 fn read_back(list: [u8]) -> List<Text> {
   parse(list, :hard).map(pupil => "{pupil.name}/{pupil.level.name}")
 }
@@ -71,4 +74,52 @@ test "a line of invisible characters is blank, and before a colon they're a miss
 test "an invisible mark doesn't lengthen a name, or spoil a level" {
   name = "Zoë Anne-Marie Château-Lefèvre\u{200e}"
   expect read_back("{name}\nBen: easy\u{200e}\n") == ["{name}/hard", "Ben/easy"]
+}
+
+// What a person sees on a line of the list.
+type Length = Int where 0 <= it <= 31
+data SeenLine { length: Length, level: Level? }
+type SeenLines = List<SeenLine> where it.size <= 8
+
+fn draw_padding() -> Text {
+  "{draw_invisible()}{sim.one_of(["", " ", "\t", "\u{2028}"])}{draw_invisible()}"
+}
+
+test "a list is read as a person sees it, whatever is invisible in it" (lines: SeenLines) {
+  var list = "Amira\n", expected: List<Text> = ["Amira/hard"]
+  for at, line in lines {
+    letter = sim.one_of(["W", "é", "e\u{301}", "李", "ع"])
+    name = if line.length == 0 { draw_padding() } else { draw_pasted(letter.repeat(line.length)) }
+    list.add(" {name} ")
+    if line.level is some(level) { list.add(":{draw_padding()}{level.name}{draw_padding()}") }
+    list.add("\r\n")
+
+    if line.length > 30 {
+      expect read_back(list) fails Problem.bad_line(at + 2, :long_name)
+      return
+    }
+
+    if line.length == 0 and line.level is not none {
+      expect read_back(list) fails Problem.bad_line(at + 2, :no_name)
+      return
+    }
+
+    if line.length > 0 { expected.push("{name}/{(line.level else :hard).name}") }
+    expect read_back(list) == expected
+  }
+}
+
+test "no invisible character makes a pupil, or changes one" {
+  (first, last) = each(samples.invisible_ranges)
+  for code in first..=last {
+    mark = Char.of(code) else panic("it's a character")
+    name = "{mark} {"W".repeat(15)}{mark}{"W".repeat(15)} {mark}"
+    expect read_back("{mark}\n{name}:{mark}easy{mark}\n{mark} {mark}") == ["{name}/easy"]
+  }
+}
+
+test "the marks that join an emoji keep it as one character" {
+  emoji = each("👩\u{200d}🚀", "❤\u{fe0f}")
+  expect read_back(emoji.repeat(30)) == ["{emoji.repeat(30)}/hard"]
+  expect read_back(emoji.repeat(31)) fails Problem.bad_line(1, :long_name)
 }
