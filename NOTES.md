@@ -21,6 +21,7 @@ None.
 11. All the pupils at one level get the same pictures.
 12. Without `--spare`, every page and marking list is byte for byte what it was before that option.
 13. I never get a marking list unless I gave its seed or saved its sheets in the same run.
+14. Invisible characters never make a pupil, or change who gets which level or variant.
 
 ## Other rules
 - The road bends round the village, and every view looks in at it, with all the landmarks in frame.
@@ -49,7 +50,12 @@ None.
 - A single SVG page is A4. A class's pages are a little smaller, so that they fit US Letter too.
 - In a class list, tabs and no-break spaces round a name or a level count as spaces. A level is in
   lower case, and a colon with no level after it makes a bad line.
-- A character in a name is one that a person sees, so é is one however it's stored.
+- A character in a name is one that a person sees, so é is one however it's stored, and so is a
+  joined emoji.
+- A line of just invisible characters and spaces is blank, and before a colon they're a missing name.
+  One inside a level's word makes a bad line.
+- Spaces between a name and an invisible character beside it are kept as typed. They don't count in
+  its length, and take no room on the page.
 - A line that isn't UTF-8 is a bad line, and doesn't make the list unreadable.
 - A bad line is reported even if the list also has too many pupils.
 - A long name is set smaller to fit its line, and is never cut short.

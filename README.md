@@ -44,6 +44,11 @@ Pupils with no level get `--level`.
     Ben
     Chloé: hard
 
+Pasted text often has invisible characters. They never make a pupil, and are ignored round a level. A
+name keeps them, but they take no room on the page, and its length runs from its first visible
+character to its last without them. Only those that Unicode calls default-ignorable are treated so.
+Any other that looks blank, such as the empty Braille pattern, counts as a character.
+
 The sheet is then one HTML file, with a named page for each pupil. The key is another, with the
 marking list and then a key for each variant in use. Both print on A4 or US Letter.
 
@@ -124,7 +129,7 @@ without drawing anything.
   list.
 - The marking list, and that each pupil's page has their own name and puzzle, with the same
   pictures as the others at their level. Chromium is used to count the pieces of paper that a class
-  prints on. No other browser has been tried.
+  prints on, and to measure names with invisible characters. No other browser has been tried.
 - The pages. A separate reader in the tests solves finished sheets from their SVG alone. It's also
   used to check the headings, labels, legend, north arrows and scale bar, each picture's perspective
   against the map, and the key's letters, numbers, lists, reasons, lines and stretches.
@@ -134,6 +139,6 @@ No test judges how the pages look, or the fine detail of the buildings and the s
 ## The code
 In src/, `village` lays out the place, `sight` says what's seen from where, `stretch` divides the
 road, `maker` searches, `puzzle` checks and `reason` explains. `variants` letters and numbers a
-puzzle again, `roster` reads the class list and `handout` deals the variants to it. `sheet`, `key`
+puzzle again, `roster` reads the class list, `invisible` says what's seen of a name, and `handout` deals the variants. `sheet`, `key`
 and `marking` lay out the pages, from the drawings in `map` and `picture`. `rules` has the words for
 the claims about sight, and src/proofs/ has their lemmas.

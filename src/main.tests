@@ -237,6 +237,32 @@ test "an untidy list is read, and one variant is enough" with scenarios {
   })
 }
 
+test "invisible lines make no pupil, so neighbors still get two variants" with scenarios {
+  with_tool(() => {
+    list = "Amira\n\u{200b}\nBen\n \u{feff} \u{ad}\r\nCara\n"
+    expect run_class(list, "--seed 1 --answers") == CommandResult {
+      stdout: "seed 1\nAmira\tmedium\t1\tD E B C A F\nBen\tmedium\t2\tA B C F D E\nCara\tmedium\t1\tD E B C A F\n",
+    }
+  })
+}
+
+test "the marking list keeps a name's invisible marks" with scenarios {
+  with_tool(() => {
+    list =
+      "Zoë Anne-Marie Château-Lefèvre\u{200e}\nBen: hard\u{200e}\nعلی\u{200c}رضا\nDev\u{2028}\n"
+    result = run_class(list, "--seed 1 --answers")
+    expect result.exit_code == 0
+    expect result.stdout == """
+      seed 1
+      Zoë Anne-Marie Château-Lefèvre\u{200e}\tmedium\t1\tD E B C A F
+      Ben\thard\t1\tF C B D E A
+      علی\u{200c}رضا\tmedium\t2\tA B C F D E
+      Dev\tmedium\t1\tD E B C A F
+
+      """
+  })
+}
+
 test "a class's marking list is true of its saved sheets, and is in its key" with scenarios {
   with_tool(() => {
     list = "Amira: easy\nBen\nCara: medium\nDev: easy\nEli\nFay: hard\nGus: easy\n"
@@ -275,10 +301,83 @@ test "a class's marking list is true of its saved sheets, and is in its key" wit
   })
 }
 
+test "forty pupils and an invisible line get forty sheets, and one list in both places"
+    with scenarios {
+  with_tool(() => {
+    list = """
+      Amira, Ben: easy, Cara, Dev: hard, Eli: easy, Fay: easy, Gus, Hana, Ivo, Jo, Kit: easy,
+      Lena: hard, Mo: easy, Nia, Omar, Pia: hard, Quin: hard, Rosa: easy, Sam: easy, Tia,
+      \u{feff}, Uma, Vik: easy, Wen, Xia, Yan: hard, Zara: easy, Ada: easy, Bo, Cy, Di: easy,
+      Ed: easy, Flo: hard, Gil: hard, Hal: easy, Ida, Jay: hard, Kim: easy, Lou: hard,
+      Max: easy, Ned: hard,
+      """
+      .replace(", ", "\n")
+      .replace(",", "")
+
+    options =
+      "--seed 21 --spots 5 --variants 3 --spare --answers --sheet sheets.html --key key.html"
+    result = run_class(list, options)
+    expect result.exit_code == 0
+    expect result.stdout == """
+      seed 21
+      Amira\tmedium\t1\tD B E A
+      Ben\teasy\t1\tD C E A
+      Cara\tmedium\t2\tE A D C
+      Dev\thard\t1\tC A B E
+      Eli\teasy\t2\tE A D B
+      Fay\teasy\t3\tC E B D
+      Gus\tmedium\t3\tB E C D
+      Hana\tmedium\t1\tD B E A
+      Ivo\tmedium\t2\tE A D C
+      Jo\tmedium\t3\tB E C D
+      Kit\teasy\t1\tD C E A
+      Lena\thard\t2\tB E C D
+      Mo\teasy\t2\tE A D B
+      Nia\tmedium\t1\tD B E A
+      Omar\tmedium\t2\tE A D C
+      Pia\thard\t3\tA B D C
+      Quin\thard\t1\tC A B E
+      Rosa\teasy\t3\tC E B D
+      Sam\teasy\t1\tD C E A
+      Tia\tmedium\t3\tB E C D
+      Uma\tmedium\t1\tD B E A
+      Vik\teasy\t2\tE A D B
+      Wen\tmedium\t2\tE A D C
+      Xia\tmedium\t3\tB E C D
+      Yan\thard\t2\tB E C D
+      Zara\teasy\t3\tC E B D
+      Ada\teasy\t1\tD C E A
+      Bo\tmedium\t1\tD B E A
+      Cy\tmedium\t2\tE A D C
+      Di\teasy\t2\tE A D B
+      Ed\teasy\t3\tC E B D
+      Flo\thard\t3\tA B D C
+      Gil\thard\t1\tC A B E
+      Hal\teasy\t1\tD C E A
+      Ida\tmedium\t3\tB E C D
+      Jay\thard\t2\tB E C D
+      Kim\teasy\t2\tE A D B
+      Lou\thard\t3\tA B D C
+      Max\teasy\t3\tC E B D
+      Ned\thard\t1\tC A B E
+
+      """
+
+    rows = result.stdout.lines()[1..].map(row => copy row)
+    sheets = reader.pages_of(read_file("sheets.html") else panic("no sheets"))
+    keys = reader.pages_of(read_file("key.html") else panic("no key"))
+    expect sheets.flat_map(page => reader.parse(page).all_named("name")[0].words())
+      == rows.map(row => copy row.cut('\t').0)
+    expect reader.parse(keys[0]).all_named("pupil").map(row => row.words().join(" "))
+      == rows.map(row => row.replace("\t", " "))
+  })
+}
+
 test "wrong options or a wrong list are refused, and nothing is written" with scenarios {
   with_tool(() => {
     (list, options, message) = each(
       ("Amira: easy\n\nBen: tricky\n: hard\n", "--seed 3 --answers", "line 3"),
+      ("Amira\n\u{200b}\n\u{200b}: hard\nBen\n", "--seed 1 --answers", "line 3"),
       ("Amira\nBen\n", "--seed 3 --spots 3 --variants 3 --answers", "--variants"),
       ("Amira\nBen\n", "--variants 0", "--variants"),
       ("Amira\nBen\n", "--variants 5", "--variants"),

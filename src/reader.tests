@@ -47,7 +47,9 @@ pub fn Node.all_named(self, name: Str) -> List<Node> {
 
 pub fn Node.words(self) -> List<Text> {
   if not @line.starts_with("<text ") { return @children.flat_map(child => child.words()) }
-  [copy @line.trim_suffix("</text>").cut('>').1 else panic("no text")]
+
+  // Each piece has the rest of a tag, and then the words that follow it.
+  [@line[1..].split('<').map(piece => piece.cut('>').1 else panic("a tag isn't closed")).join("")]
 }
 
 fn number(text: Str?) -> F64 {

@@ -1,5 +1,6 @@
 // Reads the class list, which has a line such as "Amira" or "Ben: easy" for each pupil.
 import unicode
+import ./invisible
 import ./puzzle { Level }
 
 const most_pupils = 40
@@ -34,7 +35,7 @@ pub fn parse(list: [u8], usual_level: Level) -> List<Pupil> uses nothing {
   for bytes in (list.strip_prefix("\u{feff}") else list).split('\n') {
     number += 1
     line = bytes.utf8() else fail Problem.bad_line(number, :not_utf8)
-    if unicode.trim(line).is_empty() { continue }
+    if invisible.is_blank(line) { continue }
     pupils.push(parse_pupil(line, usual_level) catch fault { fail Problem.bad_line(number, fault) })
   }
 
@@ -43,14 +44,15 @@ pub fn parse(list: [u8], usual_level: Level) -> List<Pupil> uses nothing {
   pupils
 }
 
-// The CR of a Windows line end is trimmed along with the spaces.
+// The CR of a Windows line end is trimmed along with the spaces. A name keeps its invisible
+// characters, since some scripts need them.
 fn parse_pupil(line: Str, usual_level: Level) -> Pupil {
   (before, after) = line.cut(':')
   name = unicode.trim(before)
-  if name.is_empty() { fail Fault.no_name }
+  if invisible.is_blank(name) { fail Fault.no_name }
   if name.char_list().any(c => unicode.category(c) == :control) { fail Fault.control_character }
-  if unicode.grapheme_count(name) > longest_name { fail Fault.long_name }
+  if unicode.grapheme_count(invisible.seen_part(name)) > longest_name { fail Fault.long_name }
 
   word = after else return Pupil { name, level: usual_level }
-  Pupil { name, level: Level.from_name(unicode.trim(word)) else fail Fault.unknown_level }
+  Pupil { name, level: Level.from_name(invisible.trim(word)) else fail Fault.unknown_level }
 }

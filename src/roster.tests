@@ -76,6 +76,11 @@ test "an invisible mark doesn't lengthen a name, or spoil a level" {
   expect read_back("{name}\nBen: easy\u{200e}\n") == ["{name}/hard", "Ben/easy"]
 }
 
+test "nor does one between a letter and its accent" {
+  name = "e{each("\u{200b}", "\u{115f}", "\u{3164}")}\u{301}".repeat(30)
+  expect read_back(name) == ["{name}/hard"]
+}
+
 // What a person sees on a line of the list.
 type Length = Int where 0 <= it <= 31
 data SeenLine { length: Length, level: Level? }

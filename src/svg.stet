@@ -3,6 +3,7 @@ import colors { Color }
 import markup
 import unicode
 import vectors { Vec2 }
+import ./invisible { Piece }
 
 pub type Xy = Vec2<F64>
 
@@ -84,12 +85,24 @@ pub fn text(at: Xy, words: Str, font: Font) -> Html {
 // Sets someone's name with its spaces kept, and smaller than `size` if it would be wider than
 // `room`. Its width is only a guess, so the browser is told to make it just that wide, in any font.
 pub fn fitted_name(at: Xy, name: Str, size: F64, room: F64) -> Html {
-  ems = unicode.graphemes(name).list().sum(character => guess_width(character))
+  ems = unicode.graphemes(invisible.seen_part(name)).list().sum(character => guess_width(character))
   width = min(size * ems, room)
+  words = Html.join(invisible.pieces(name).map(piece => set_piece(piece)))
   """
-    <text class="name" x="{number(at.x)}" y="{number(at.y)}" font-size="{number(width / ems)}" textLength="{number(width)}" lengthAdjust="spacingAndGlyphs" xml:space="preserve" fill="{ink}">{name}</text>
+    <text class="name" x="{number(at.x)}" y="{number(at.y)}" font-size="{number(min(size, room / ems))}" textLength="{number(width)}" lengthAdjust="spacingAndGlyphs" xml:space="preserve" fill="{ink}">{words}</text>
 
     """
+}
+
+// A browser gives room to any space or letter, even the invisible letters that are Hangul's
+// fillers. The other invisible characters need no help, and have to stay with the letters that they
+// shape.
+fn set_piece(piece: Piece) -> Html {
+  if not piece.is_seen and piece.text.char_list().any(c => c.is_space() or unicode.is_letter(c)) {
+    return "<tspan font-size=\"0\">{piece.text}</tspan>"
+  }
+
+  "{piece.text}"
 }
 
 // Returns about how wide a character is in Helvetica, as a share of the font's size.
