@@ -378,6 +378,8 @@ test "wrong options or a wrong list are refused, and nothing is written" with sc
     (list, options, message) = each(
       ("Amira: easy\n\nBen: tricky\n: hard\n", "--seed 3 --answers", "line 3"),
       ("Amira\n\u{200b}\n\u{200b}: hard\nBen\n", "--seed 1 --answers", "line 3"),
+      ("Amira\nBen\u{2028}Cara\nDev\n", "--seed 1 --answers", "line 2"),
+      ("Amira\nBen\u{2029}Cara\nDev\n", "--seed 1 --answers", "line 2"),
       ("Amira\nBen\n", "--seed 3 --spots 3 --variants 3 --answers", "--variants"),
       ("Amira\nBen\n", "--variants 0", "--variants"),
       ("Amira\nBen\n", "--variants 5", "--variants"),
