@@ -57,11 +57,30 @@ test "a class has 1 to 40 pupils" {
   expect read_back("Al\n".repeat(45) + ":") fails Problem.bad_line(46, :no_name)
 }
 
+// These are all the characters after which Unicode says that a line has to end.
+const line_breaks: List<Char> = ['\n', '\u{b}', '\u{c}', '\r', '\u{85}', '\u{2028}', '\u{2029}']
+
+test "names that a person sees on two lines are two pupils, or else a bad line" {
+  gap = each(line_breaks)
+  list = "Amira\nBen{each("", " ", ": hard", "\u{200b}")}{gap}Cara{each("", ": easy")}\n"
+  if gap == '\n' {
+    expect read_back(list).size == 3
+  } else {
+    expect read_back(list) fails Problem.bad_line(2, _)
+  }
+}
+
+test "round a name or a level, a line break counts as a space" {
+  gap = each(line_breaks[1..])
+  expect read_back("{gap}Amira{gap}\n{gap}\nBen{gap}:{gap}easy{gap}") == ["Amira/hard", "Ben/easy"]
+}
+
 test "no list gives a name that would break a line of the marking list" (list: Text) {
   pupils = parse(list, :easy) catch _ { return }
   for pupil in pupils {
     expect not pupil.name.is_empty() and list.contains(pupil.name)
     expect not pupil.name.bytes.any(byte => byte < ' ' or byte == ':')
+    expect not pupil.name.char_list().any(c => line_breaks.has(c))
   }
 }
 
