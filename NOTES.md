@@ -1,7 +1,9 @@
 # Notes
 
 ## Open questions about the spec
-None.
+- **Is a tab or a line separator inside a name, if only invisible characters are beyond it?** Here it
+  is, since a name keeps those as typed. So `Ben`, U+2028 and then a zero-width space is a bad line,
+  as it is with a tab or a form feed, though `Ben` and U+2028 alone is a pupil.
 
 ## Rules that must always hold
 1. Each view matches exactly one lettered spot, by the order of its visible landmarks alone.
@@ -50,6 +52,8 @@ None.
 - A single SVG page is A4. A class's pages are a little smaller, so that they fit US Letter too.
 - In a class list, tabs and no-break spaces round a name or a level count as spaces. A level is in
   lower case, and a colon with no level after it makes a bad line.
+- Unicode's line and paragraph separators count as spaces there too. Inside a name they make a bad
+  line, as a tab or a form feed does.
 - A character in a name is one that a person sees, so é is one however it's stored, and so is a
   joined emoji.
 - A line of just invisible characters and spaces is blank, and before a colon they're a missing name.

@@ -50,9 +50,14 @@ fn parse_pupil(line: Str, usual_level: Level) -> Pupil {
   (before, after) = line.cut(':')
   name = unicode.trim(before)
   if invisible.is_blank(name) { fail Fault.no_name }
-  if name.char_list().any(c => unicode.category(c) == :control) { fail Fault.control_character }
+  if name.char_list().any(c => is_control(c)) { fail Fault.control_character }
   if unicode.grapheme_count(invisible.seen_part(name)) > longest_name { fail Fault.long_name }
 
   word = after else return Pupil { name, level: usual_level }
   Pupil { name, level: Level.from_name(invisible.trim(word)) else fail Fault.unknown_level }
+}
+
+// Unicode's two separators end a line, as a form feed does, so they count too.
+fn is_control(c: Char) -> Bool {
+  unicode.category(c) is :control | :line_separator | :paragraph_separator
 }
