@@ -26,6 +26,10 @@ for key in page.svg ./page.svg link.svg; do
   expect_only_the_sheet "--key $key --sheet link.svg"
 done
 
+for redirect in '>' '>>'; do
+  expect_only_the_sheet "--sheet page.svg --key /dev/stdout $redirect page.svg"
+done
+
 for sheet in '--sheet /dev/stdout' ''; do
   for key in page.svg ./page.svg link.svg /dev/stdout; do
     expect_only_the_sheet "$sheet --key $key > page.svg"
