@@ -24,6 +24,7 @@
 12. Without `--spare`, every page and marking list is byte for byte what it was before that option.
 13. I never get a marking list unless I gave its seed or saved its sheets in the same run.
 14. Invisible characters never make a pupil, or change who gets which level or variant.
+15. If a run exits 0, every page that I asked for is where I sent it.
 
 ## Other rules
 - The road bends round the village, and every view looks in at it, with all the landmarks in frame.
@@ -64,7 +65,8 @@
 - A bad line is reported even if the list also has too many pupils.
 - A long name is set smaller to fit its line, and is never cut short.
 - `--sheet` and `--key` replace files that exist. The sheet is written first. If the key's file is
-  the one that the sheet was saved or printed to, it keeps the sheet, and the exit code is 2.
+  the one that the sheet was saved or printed to, it keeps the sheet, and the exit code is 2. That
+  includes a key that's sent to standard output or standard error.
 - A class's key has its marking list even without `--seed` or `--sheet`, since its sheets are printed.
 - The marking list is printed last. If it would land in the sheet's file or the key's, both pages
   are still saved, the list isn't printed, and the exit code is 2.

@@ -126,7 +126,8 @@ without drawing anything.
 - That a variant is the same whoever is listed, and however many are asked for.
 - The options, reading the class list and saving the files. That includes that neither the key nor
   the marking list lands in the sheet's file, and that `--sheet` and `--key` can't replace the class
-  list.
+  list. It also includes that a run which exits with 0 has put each page where it was sent. What
+  another program then does with a piped page is beyond that.
 - The marking list, and that each pupil's page has their own name and puzzle, with the same
   pictures as the others at their level. Chromium is used to count the pieces of paper that a class
   prints on, and to measure names with invisible characters. No other browser has been tried.

@@ -4,4 +4,4 @@ stet 55 sha384:26ddffcae810c9e652173bd82c143449b901fbec22662ef3d37be99e9c436ea6b
 limits src/main.stet
   may edit $--sheet, $--key
   may read $--class
-  may read /dev/stdout  // only to ask whether what's printed goes to a page's file
+  may read /dev/stdout, /dev/stderr  // only to ask whether what's printed goes to a page's file

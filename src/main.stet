@@ -86,21 +86,26 @@ fn hand_out(options: Options, seed: Int) -> List<Handout> {
 }
 
 fn write_all(options: Options, handouts: [Handout], seed: Int) {
-  // This is asked first, since a save puts a new file in the place of the one that's printed to.
+  // These are asked first, since a save puts a new file in the place of the one that's printed to.
   lands_in_sheet = options.answers and leads_to(options.sheet?.path(), "/dev/stdout")
   lands_in_key = options.answers and leads_to(options.key?.path(), "/dev/stdout")
-  write_pages(options, handouts, seed)
+  shares_stream = has_both_pages(options, "/dev/stdout") or has_both_pages(options, "/dev/stderr")
+  write_pages(options, handouts, seed, shares_stream)
 
   if lands_in_sheet { fail SameFile.answers_and_sheet }
   if lands_in_key { fail SameFile.answers_and_key }
   if options.answers { io.write_stdout(marking.as_text(handouts, seed)) }
 }
 
+fn has_both_pages(options: Options, stream: Path) -> Bool {
+  leads_to(options.sheet?.path(), stream) and leads_to(options.key?.path(), stream)
+}
+
 fn leads_to(output: Path?, file: Path) -> Bool {
   output is some(path) and io.is_same_file(path, file)
 }
 
-fn write_pages(options: Options, handouts: [Handout], seed: Int) {
+fn write_pages(options: Options, handouts: [Handout], seed: Int, shares_stream: Bool) {
   // If there's a sheet, the answers are only drawn once their file is known not to be the sheet's.
   claim before key.draw(_, _) {
     (options.answers and options.sheet is none) or io.is_same_file returned false
@@ -115,6 +120,7 @@ fn write_pages(options: Options, handouts: [Handout], seed: Int) {
   if has_sheet { write_sheet(options, handouts, seed) }
 
   key_file = options.key else return
+  if shares_stream { fail SameFile.key_and_sheet }
 
   // Two names can only be compared once the file exists. A printed sheet may be in a file too.
   sheet_path: Path = options.sheet?.path() else "/dev/stdout"
