@@ -410,6 +410,15 @@ test "a list that can't be read is reported, and nothing is written" with scenar
   })
 }
 
+test "a class's pages aren't saved under an SVG's name" with scenarios {
+  with_tool(() => {
+    pages = each("--sheet sheet.svg --key key.svg", "--sheet sheets.html --key Key.SVG")
+    result = run_class("Amira\nBen\n", "--seed 1 {pages}")
+    expect result.exit_code == 2 and result.stdout == "" and result.stderr.contains("HTML")
+    expect ["sheet.svg", "key.svg", "sheets.html", "Key.SVG"].all(name => read_file(name) is none)
+  })
+}
+
 test "no page replaces the class list" with scenarios {
   with_tool(() => {
     pages = each("--sheet ./class.txt", "--key class.txt", "--sheet s.html --key ./class.txt")
