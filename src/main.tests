@@ -419,6 +419,46 @@ test "a class's pages aren't saved under an SVG's name" with scenarios {
   })
 }
 
+test "a file that's named as SVG only ever holds SVG, and any other name will do" with scenarios {
+  set_time_limit(120s)
+  with_tool(() => {
+    write_file("class.txt", "Amira\n")
+    is_class = each(false, true)
+    (name, is_svg) = each(
+      ("p.svg", true),
+      ("P.SVG", true),
+      ("./p.html.sVg", true),
+      (".svg", true),
+      ("p.svg.html", false),
+      ("psvg", false),
+      ("p.svgz", false),
+    )
+
+    pages = each("--sheet {name} --key other", "--key {name} --sheet other", "--key {name}")
+    result =
+      run_command("--seed 1 --spots 3 {pages} {if is_class { "--class class.txt" } else { "" }}")
+    saved = read_file(name.trim_prefix("./"))
+    if is_class and is_svg {
+      expect result.exit_code == 2 and result.stdout == "" and result.stderr.contains("HTML")
+      expect saved is none and read_file("other") is none
+    } else {
+      expect result.exit_code == 0
+      expect saved is some(page)
+        and page.starts_with(if is_class { "<!doctype html>" } else { "<svg " })
+    }
+  })
+}
+
+test "the help says which kind of file each page is" with scenarios {
+  with_tool(() => {
+    option = each("--sheet", "--key")
+    help = run_command("--help").stdout
+    [line] =
+      help.lines().filter(one => one.trim().starts_with(option)) else panic("it has one line")
+    expect line.contains("SVG") and line.contains("HTML")
+  })
+}
+
 test "no page replaces the class list" with scenarios {
   with_tool(() => {
     pages = each("--sheet ./class.txt", "--key class.txt", "--sheet s.html --key ./class.txt")
