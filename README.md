@@ -50,7 +50,8 @@ character to its last without them. Only those that Unicode calls default-ignora
 Any other that looks blank, such as the empty Braille pattern, counts as a character.
 
 The sheet is then one HTML file, with a named page for each pupil. The key is another, with the
-marking list and then a key for each variant in use. Both print on A4 or US Letter.
+marking list and then a key for each variant in use. Both print on A4 or US Letter. A browser
+wouldn't open them under a name that ends in `.svg`, so that's refused, in upper or lower case.
 
 Pupils at one level share a village and its pictures, and take its *variants* in turn. Each variant
 letters the spots and numbers the views differently, so a pupil who copies from another variant of

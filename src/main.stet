@@ -19,8 +19,8 @@ data Options {
   class: cli.File?,          // a line for each pupil, as in "Ben: easy"; the pages are then HTML
   variants: VariantNumber?,  // how many variants each level of a class gets; 2 by default
   variant: VariantNumber?,   // which lettering and numbering to use; the first by default
-  sheet: cli.File?,          // where to save the sheet, as SVG; without it, the sheet is printed
-  key: cli.File?,            // where to save the answer key, as SVG
+  sheet: cli.File?,          // saves the sheet as SVG (HTML for a class); else it's printed
+  key: cli.File?,            // saves the answer key as SVG (HTML for a class)
   answers: Bool,             // print the marking list, not the sheet; needs --seed or --sheet
 }
   where not spare or spots >= 4, "--spare needs at least 4 spots",
@@ -29,9 +29,15 @@ data Options {
     (variants else 2) < spots, "--variants must be less than the number of spots",
     (variant else 1) < spots, "--variant must be less than the number of spots",
     not answers or seed is not none or sheet is not none,
-    "--answers needs the --seed from the foot of your sheets, or --sheet to save new ones"
+    "--answers needs the --seed from the foot of your sheets, or --sheet to save new ones",
+    class is none or not (is_named_svg(sheet) or is_named_svg(key)),
+    "with --class the pages are HTML, so --sheet and --key can't end in .svg"
 
 Options is cli.Cli { level as "--level" }
+
+fn is_named_svg(page: cli.File?) -> Bool {
+  page is some(file) and file.text().lower_ascii().ends_with(".svg")
+}
 
 // A marking list, printed or in a class's key, is for sheets that the teacher has.
 claim before marking.as_text(_, seed) {

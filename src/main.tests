@@ -95,8 +95,8 @@ test "a key that can't be saved is reported" with scenarios {
 }
 
 fn fingerprints(options: Str) -> Text {
-  expect run_command("{options} --sheet s.svg --key k.svg") == CommandResult {}
-  ["s.svg", "k.svg"]
+  expect run_command("{options} --sheet s --key k") == CommandResult {}
+  ["s", "k"]
     .map(name => {
       codec.hex(sha256.sha256(read_file(name) else panic("it wasn't saved"))[..6])
     })
