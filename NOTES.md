@@ -21,7 +21,8 @@
 10. With `--spare`, exactly one lettered spot has no view, and the key rules it out for every view.
     Nothing on the sheet shows which it is.
 11. All the pupils at one level get the same pictures.
-12. Without `--spare`, every page and marking list is byte for byte what it was before that option.
+12. Without `--spare`, every page and marking list is byte for byte what it was before that option,
+    unless the class list has invisible characters or line separators.
 13. I never get a marking list unless I gave its seed or saved its sheets in the same run.
 14. Invisible characters never make a pupil, or change who gets which level or variant.
 15. If a run exits 0, every page that I asked for is where I sent it.

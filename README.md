@@ -100,9 +100,9 @@ pass:
   key may list it as visible.
 - The road is divided into stretches. The landmarks, hidden or not, keep one order along each, and the
   next stretch has another.
-- A marking list is only made for the seed that you gave, or once that run's sheets have been
-  written. A printed list then needs `--sheet`, while the sheets that go with a class's key may have
-  been printed.
+- A marking list's seed is the one that you gave, or else the step that writes that seed's sheets has
+  already succeeded. A printed list then needs `--sheet`, while the sheets that go with a class's key
+  may have been printed. What that step writes, and that the letters are that seed's, is only tested.
 - The reasons that are worked out for the key rule out every other spot, including the spare, each
   by a pair that really is swapped there and is in full view from both.
 
@@ -141,6 +141,6 @@ No test judges how the pages look, or the fine detail of the buildings and the s
 ## The code
 In src/, `village` lays out the place, `sight` says what's seen from where, `stretch` divides the
 road, `maker` searches, `puzzle` checks and `reason` explains. `variants` letters and numbers a
-puzzle again, `roster` reads the class list, `invisible` says what's seen of a name, and `handout` deals the variants. `sheet`, `key`
-and `marking` lay out the pages, from the drawings in `map` and `picture`. `rules` has the words for
-the claims about sight, and src/proofs/ has their lemmas.
+puzzle again, `roster` reads the class list, `invisible` says what's seen of a name, and `handout`
+deals the variants. `sheet`, `key` and `marking` lay out the pages, from the drawings in `map` and
+`picture`. `rules` has the words for the claims about sight, and src/proofs/ has their lemmas.
