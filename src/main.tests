@@ -1,10 +1,29 @@
 // These tests run the real main on a simulated machine.
 import codec
 import sha256
-import server/scenarios { CommandResult, read_file, run_command, write_file }
+import server/scenarios { CommandResult, main_host, read_file, run_command, write_file }
 import ./reader
 
 fn with_tool(scene: fn()) { scenarios.run(main, autostart: false, scene) }
+
+fn run_class(list: Str, options: Str) -> CommandResult {
+  write_file("class.txt", list)
+  run_command("--class class.txt {options}")
+}
+
+fn saved(name: Str) -> Text { read_file(name) else panic("{name} wasn't saved") }
+
+fn all_files() -> Map<Text, List<u8>> { main_host().edit_disk(disk => copy disk.files) }
+
+// Returns the message of a run that has to stop without printing anything or changing any file.
+fn failure_of(options: Str, exit_code: Int) -> Text {
+  before = all_files()
+  result = run_command(options)
+  expect result.exit_code == exit_code and result.stdout == "" and all_files() == before
+  result.stderr
+}
+
+fn expect_refused(options: Str, words: Str) { expect failure_of(options, 2).contains(words) }
 
 test "the sheet is printed, or saved if it's given a name" with scenarios {
   with_tool(() => {
@@ -36,17 +55,22 @@ test "the foot gives back any seed, however far out" with scenarios {
 
 test "a wrong option is refused" with scenarios {
   with_tool(() => {
-    result = run_command(each("--spots 2", "--spots 7", "--level tricky", "--seed x", "extra"))
-    expect result.exit_code == 2 and result.stdout == "" and result.stderr != ""
+    (options, words) = each(
+      ("--spots 2", "--spots"),
+      ("--spots 7", "--spots"),
+      ("--level tricky", "--level"),
+      ("--seed x", "--seed"),
+      ("extra", "operands"),
+    )
+
+    expect_refused(options, words)
   })
 }
 
 test "a sheet that can't be saved is reported" with scenarios {
   with_tool(() => {
-    expect run_command("--sheet missing/s.svg") == CommandResult {
-      exit_code: 1,
-      stderr: "standing: \"missing/s.svg\": no such file or folder\n",
-    }
+    expect failure_of("--sheet missing/s.svg", exit_code: 1)
+      == "standing: \"missing/s.svg\": no such file or folder\n"
   })
 }
 
@@ -55,7 +79,7 @@ test "the key is saved apart from the sheet, and can be made later from the seed
     expect run_command("--seed 5 --sheet s.svg --key k.svg") == CommandResult {}
     expect run_command("--seed 5").stdout == read_file("s.svg")
     expect run_command("--seed 5 --key later.svg").stdout == read_file("s.svg")
-    expect read_file("k.svg") is some(saved) and saved.contains("View 6 is from")
+    expect saved("k.svg").contains("View 6 is from")
     expect read_file("later.svg") == read_file("k.svg")
   })
 }
@@ -64,7 +88,7 @@ test "a new sheet comes with its own key" with scenarios {
   with_tool(() => {
     level = each("easy", "medium", "hard")
     sheet_page = reader.parse(run_command("--level {level} --spots 4 --key k.svg").stdout)
-    key_words = reader.parse(read_file("k.svg") else panic("no key")).words()
+    key_words = reader.parse(saved("k.svg")).words()
     expect key_words.has(reader.solve(sheet_page).join(" · "))
 
     // The village's name and the foot of the page say which sheet a key belongs to.
@@ -96,11 +120,7 @@ test "a key that can't be saved is reported" with scenarios {
 
 fn fingerprints(options: Str) -> Text {
   expect run_command("{options} --sheet s --key k") == CommandResult {}
-  ["s", "k"]
-    .map(name => {
-      codec.hex(sha256.sha256(read_file(name) else panic("it wasn't saved"))[..6])
-    })
-    .join(" ")
+  ["s", "k"].map(name => codec.hex(sha256.sha256(saved(name))[..6])).join(" ")
 }
 
 // These were taken from the program before it had variants.
@@ -138,7 +158,7 @@ test "a later variant has its own key, and the foot of both says which it is" wi
   with_tool(() => {
     (variant, answers) = each((2, "EBCDAF"), (3, "FDAECB"), (4, "BCFADE"))
     sheet_page = reader.parse(run_command("--seed 3 --variant {variant} --key k.svg").stdout)
-    key_words = reader.parse(read_file("k.svg") else panic("no key")).words()
+    key_words = reader.parse(saved("k.svg")).words()
     expect reader.solve(sheet_page).map(answer => answer.last_bytes(1)).join("") == answers
     expect key_words.has(reader.solve(sheet_page).join(" · "))
     expect sheet_page.words().last() == "seed 3 · level medium · 6 spots · variant {variant}"
@@ -150,11 +170,12 @@ test "a variant is from 1 to 4, and less than the number of spots" with scenario
   with_tool(() => {
     spots = each(3..=6)
     variant = each(0..=5)
-    result = run_command("--seed 3 --spots {spots} --variant {variant} --sheet s.svg")
-    is_allowed = 1 <= variant <= 4 and variant < spots
-    expect result.exit_code == if is_allowed { 0 } else { 2 }
-    expect result.stderr.contains("--variant") == not is_allowed
-    expect (read_file("s.svg") is not none) == is_allowed
+    options = "--seed 3 --spots {spots} --variant {variant} --sheet s.svg"
+    if 1 <= variant <= 4 and variant < spots {
+      expect run_command(options) == CommandResult {} and read_file("s.svg") is not none
+    } else {
+      expect_refused(options, "--variant")
+    }
   })
 }
 
@@ -183,11 +204,6 @@ test "the marking list of a new sheet gives its seed" with scenarios {
   })
 }
 
-fn run_class(list: Str, options: Str) -> CommandResult {
-  write_file("class.txt", list)
-  run_command("--class class.txt {options}")
-}
-
 test "the marking list has a line for each pupil" with scenarios {
   with_tool(() => {
     expect run_class("Amira: easy\nBen\nChloé: hard\n", "--seed 3 --answers") == CommandResult {
@@ -199,17 +215,14 @@ test "the marking list has a line for each pupil" with scenarios {
 test "there's no marking list for a village that nobody has" with scenarios {
   with_tool(() => {
     write_file("class.txt", "Amira\nBen\n")
-    result = run_command(
-      each(
-        "--answers",
-        "--spots 3 --answers --key key.svg",
-        "--class class.txt --answers",
-        "--class class.txt --answers --key key.html",
-      )
+    options = each(
+      "--answers",
+      "--spots 3 --answers --key key.svg",
+      "--class class.txt --answers",
+      "--class class.txt --answers --key key.html",
     )
 
-    expect result.exit_code == 2 and result.stdout == "" and result.stderr.contains("--seed")
-    expect read_file("key.svg") is none and read_file("key.html") is none
+    expect_refused(options, "--seed")
   })
 }
 
@@ -280,8 +293,8 @@ test "a class's marking list is true of its saved sheets, and is in its key" wit
 
       """
 
-    sheets = reader.pages_of(read_file("sheets.html") else panic("no sheets"))
-    keys = reader.pages_of(read_file("key.html") else panic("no key"))
+    sheets = reader.pages_of(saved("sheets.html"))
+    keys = reader.pages_of(saved("key.html"))
     expect sheets.size == 7 and keys.size == 6
     for seat, line in result.stdout.lines()[1..] {
       [name, level, variant, letters] = line.split('\t').list() else panic("four fields")
@@ -364,8 +377,8 @@ test "forty pupils and an invisible line get forty sheets, and one list in both 
       """
 
     rows = result.stdout.lines()[1..].map(row => copy row)
-    sheets = reader.pages_of(read_file("sheets.html") else panic("no sheets"))
-    keys = reader.pages_of(read_file("key.html") else panic("no key"))
+    sheets = reader.pages_of(saved("sheets.html"))
+    keys = reader.pages_of(saved("key.html"))
     expect sheets.flat_map(page => reader.parse(page).all_named("name")[0].words())
       == rows.map(row => copy row.cut('\t').0)
     expect reader.parse(keys[0]).all_named("pupil").map(row => row.words().join(" "))
@@ -375,7 +388,7 @@ test "forty pupils and an invisible line get forty sheets, and one list in both 
 
 test "wrong options or a wrong list are refused, and nothing is written" with scenarios {
   with_tool(() => {
-    (list, options, message) = each(
+    (list, options, words) = each(
       ("Amira: easy\n\nBen: tricky\n: hard\n", "--seed 3 --answers", "line 3"),
       ("Amira\n\u{200b}\n\u{200b}: hard\nBen\n", "--seed 1 --answers", "line 3"),
       ("Amira\nBen\u{2028}Cara\nDev\n", "--seed 1 --answers", "line 2"),
@@ -388,34 +401,27 @@ test "wrong options or a wrong list are refused, and nothing is written" with sc
       ("Al\n".repeat(41), "", "more than 40"),
     )
 
-    result = run_class(list, "{options} --sheet s.html --key k.html")
-    expect result.exit_code == 2 and result.stdout == "" and result.stderr.contains(message)
-    expect read_file("s.html") is none and read_file("k.html") is none
+    write_file("class.txt", list)
+    expect_refused("--class class.txt {options} --sheet s.html --key k.html", words)
   })
 }
 
 test "--variants needs a class, even if it's the default" with scenarios {
-  with_tool(() => {
-    result = run_command("--variants 2")
-    expect result.exit_code == 2 and result.stdout == "" and result.stderr.contains("needs --class")
-  })
+  with_tool(() => expect_refused("--variants 2", "needs --class"))
 }
 
 test "a list that can't be read is reported, and nothing is written" with scenarios {
   with_tool(() => {
-    expect run_command("--class class.txt --answers --sheet s.html")
-      == CommandResult { exit_code: 1, stderr: "standing: \"class.txt\": no such file or folder\n" }
-
-    expect read_file("s.html") is none
+    expect failure_of("--class class.txt --answers --sheet s.html", exit_code: 1)
+      == "standing: \"class.txt\": no such file or folder\n"
   })
 }
 
 test "a class's pages aren't saved under an SVG's name" with scenarios {
   with_tool(() => {
+    write_file("class.txt", "Amira\nBen\n")
     pages = each("--sheet sheet.svg --key key.svg", "--sheet sheets.html --key Key.SVG")
-    result = run_class("Amira\nBen\n", "--seed 1 {pages}")
-    expect result.exit_code == 2 and result.stdout == "" and result.stderr.contains("HTML")
-    expect ["sheet.svg", "key.svg", "sheets.html", "Key.SVG"].all(name => read_file(name) is none)
+    expect_refused("--class class.txt --seed 1 {pages}", "HTML")
   })
 }
 
@@ -435,16 +441,13 @@ test "a file that's named as SVG only ever holds SVG, and any other name will do
     )
 
     pages = each("--sheet {name} --key other", "--key {name} --sheet other", "--key {name}")
-    result =
-      run_command("--seed 1 --spots 3 {pages} {if is_class { "--class class.txt" } else { "" }}")
-    saved = read_file(name.trim_prefix("./"))
+    options = "--seed 1 --spots 3 {pages} {if is_class { "--class class.txt" } else { "" }}"
     if is_class and is_svg {
-      expect result.exit_code == 2 and result.stdout == "" and result.stderr.contains("HTML")
-      expect saved is none and read_file("other") is none
+      expect_refused(options, "HTML")
     } else {
-      expect result.exit_code == 0
-      expect saved is some(page)
-        and page.starts_with(if is_class { "<!doctype html>" } else { "<svg " })
+      expect run_command(options).exit_code == 0
+      start = if is_class { "<!doctype html>" } else { "<svg " }
+      expect saved(name.trim_prefix("./")).starts_with(start)
     }
   })
 }
@@ -461,9 +464,9 @@ test "the help says which kind of file each page is" with scenarios {
 
 test "no page replaces the class list" with scenarios {
   with_tool(() => {
+    write_file("class.txt", "Amira\nBen\n")
     pages = each("--sheet ./class.txt", "--key class.txt", "--sheet s.html --key ./class.txt")
-    result = run_class("Amira\nBen\n", "--seed 13 --spots 3 {pages}")
-    expect result.exit_code == 2 and result.stdout == "" and read_file("s.html") is none
+    expect_refused("--class class.txt --seed 13 --spots 3 {pages}", "leads to the class list")
     expect run_command("--seed 13 --spots 3 --class class.txt --answers")
       == CommandResult { stdout: "seed 13\nAmira\tmedium\t1\tB C A\nBen\tmedium\t2\tC A B\n" }
   })
@@ -498,8 +501,8 @@ test "with --spare, the key names the spare, and the foot of both pages says so"
     expect run_command("--seed 7 --level hard --spots 4 --spare --answers {pages} {option}")
       == CommandResult { stdout: "seed 7\n-\thard\t{letters}\n" }
 
-    sheet_page = reader.parse(read_file("sheet.svg") else panic("no sheet"))
-    key_words = reader.parse(read_file("key.svg") else panic("no key")).words()
+    sheet_page = reader.parse(saved("sheet.svg"))
+    key_words = reader.parse(saved("key.svg")).words()
     expect line.starts_with("{reader.solve(sheet_page).join(" · ")} · spare")
       and key_words.has(line)
     expect sheet_page.words().last() == "seed 7 · level hard · {foot}"
@@ -511,9 +514,7 @@ test "--spare is refused with three spots, and nothing is written" with scenario
   with_tool(() => {
     write_file("class.txt", "Amira\nBen\n")
     more = each("", "--sheet s --key k", "--class class.txt --sheet s --key k", "--variant 3")
-    result = run_command("--seed 3 --spots 3 --spare --answers {more}")
-    expect result.exit_code == 2 and result.stdout == "" and result.stderr.contains("--spare")
-    expect read_file("s") is none and read_file("k") is none
+    expect_refused("--seed 3 --spots 3 --spare --answers {more}", "--spare")
   })
 }
 
@@ -541,8 +542,8 @@ test "with --spare, a level's sheets have the same pictures, and copying gets no
     (spots, count) = each((4, 3), (5, 4), (6, 4))
     options = "--seed 13 --spots {spots} --variants {count} --spare --answers --sheet s --key k"
     lines = run_class("Al\n".repeat(count), options).stdout.lines().map(line => copy line)
-    sheets = reader.pages_of(read_file("s") else panic("no sheets")).map(one => reader.parse(one))
-    keys = reader.pages_of(read_file("k") else panic("no key")).map(one => reader.parse(one))
+    sheets = reader.pages_of(saved("s")).map(one => reader.parse(one))
+    keys = reader.pages_of(saved("k")).map(one => reader.parse(one))
     expect sheets.size == count and keys.size == 1 + count
     expect keys[0].words().count(word => word.starts_with("View ")) == spots - 1
 
