@@ -13,6 +13,10 @@ fn run_class(list: Str, options: Str) -> CommandResult {
 
 fn saved(name: Str) -> Text { read_file(name) else panic("{name} wasn't saved") }
 
+fn pages_in(name: Str) -> List<reader.Node> {
+  reader.pages_of(saved(name)).map(page => reader.parse(page))
+}
+
 fn all_files() -> Map<Text, List<u8>> { main_host().edit_disk(disk => copy disk.files) }
 
 // Returns the message of a run that has to stop without printing anything or changing any file.
@@ -24,6 +28,40 @@ fn failure_of(options: Str, exit_code: Int) -> Text {
 }
 
 fn expect_refused(options: Str, words: Str) { expect failure_of(options, 2).contains(words) }
+
+// Expects a class's printed marking list, its sheets and its key to agree on every pupil.
+fn expect_true_class(marking_list: Str, sheets_file: Str, key_file: Str, has_spare: Bool) {
+  rows = marking_list.lines()[1..].map(line => line.split('\t').map(field => copy field))
+  sheets = pages_in(sheets_file)
+  keys = pages_in(key_file)
+  rows_in_key = keys[0].all_named("pupil")
+  expect sheets.size == rows.size and rows_in_key.size == rows.size
+
+  // After its marking list, the key has a page for each variant in use, from easy to hard.
+  in_use = ["easy", "medium", "hard"].flat_map(level => {
+    numbers = Set.of(rows.filter(row => row[1] == level).map(row => row[2]))
+    numbers.keys().sorted().map(variant => "{level} · variant {variant}")
+  })
+
+  expect keys.size == 1 + in_use.size
+
+  for seat, row in rows {
+    [name, level, variant, answers] = row else panic("a row has four fields")
+    letters = answers.split(' ').map(letter => copy letter)
+    expect rows_in_key[seat].words() == row[..3] + letters
+    expect keys[0].words().count(word => word.starts_with("View ")) == letters.size
+
+    solved = reader.solve(sheets[seat])
+    expect sheets[seat].all_named("name")[0].words() == [name]
+    expect solved == List.filled_by(letters.size, view => "{view + 1}: {letters[view]}")
+
+    own = in_use.find("{level} · variant {variant}") else panic("the level is known")
+    key_words = keys[1 + own].words()
+    (for_views, spare) = key_words[1].cut_text(" · spare: ")
+    expect key_words[0].ends_with(" · {level} · variant {variant}")
+    expect for_views == solved.join(" · ") and (spare is not none) == has_spare
+  }
+}
 
 test "the sheet is printed, or saved if it's given a name" with scenarios {
   with_tool(() => {
@@ -293,23 +331,7 @@ test "a class's marking list is true of its saved sheets, and is in its key" wit
 
       """
 
-    sheets = reader.pages_of(saved("sheets.html"))
-    keys = reader.pages_of(saved("key.html"))
-    expect sheets.size == 7 and keys.size == 6
-    for seat, line in result.stdout.lines()[1..] {
-      [name, level, variant, letters] = line.split('\t').list() else panic("four fields")
-      page = reader.parse(sheets[seat])
-      solved = reader.solve(page)
-      expect page.all_named("name")[0].words() == ["{name}"]
-      expect solved.map(answer => answer.last_bytes(1)).join(" ") == letters
-      expect reader.parse(keys[0]).all_named("pupil")[seat].words().join(" ")
-        == line.replace("\t", " ")
-
-      [own_key] = keys.filter(one => one.contains(" · {level} · variant {variant}</text>"))
-        else panic("a variant has one key")
-      expect reader.parse(own_key).words().has(solved.join(" · "))
-    }
-
+    expect_true_class(result.stdout, "sheets.html", "key.html", has_spare: false)
     expect run_class(list, "--seed 13 --spots 3").stdout == read_file("sheets.html")
   })
 }
@@ -376,13 +398,7 @@ test "forty pupils and an invisible line get forty sheets, and one list in both 
 
       """
 
-    rows = result.stdout.lines()[1..].map(row => copy row)
-    sheets = reader.pages_of(saved("sheets.html"))
-    keys = reader.pages_of(saved("key.html"))
-    expect sheets.flat_map(page => reader.parse(page).all_named("name")[0].words())
-      == rows.map(row => copy row.cut('\t').0)
-    expect reader.parse(keys[0]).all_named("pupil").map(row => row.words().join(" "))
-      == rows.map(row => row.replace("\t", " "))
+    expect_true_class(result.stdout, "sheets.html", "key.html", has_spare: true)
   })
 }
 
@@ -541,20 +557,18 @@ test "with --spare, a level's sheets have the same pictures, and copying gets no
   with_tool(() => {
     (spots, count) = each((4, 3), (5, 4), (6, 4))
     options = "--seed 13 --spots {spots} --variants {count} --spare --answers --sheet s --key k"
-    lines = run_class("Al\n".repeat(count), options).stdout.lines().map(line => copy line)
-    sheets = reader.pages_of(saved("s")).map(one => reader.parse(one))
-    keys = reader.pages_of(saved("k")).map(one => reader.parse(one))
-    expect sheets.size == count and keys.size == 1 + count
-    expect keys[0].words().count(word => word.starts_with("View ")) == spots - 1
+    listed = run_class("Al\n".repeat(count), options).stdout
+    expect_true_class(listed, "s", "k", has_spare: true)
+
+    sheets = pages_in("s")
+    expect sheets.size == count
 
     var pictures = Map<List<Text>, List<(Int, Text)>>(), answers = Set<Text>()
     for seat, page in sheets {
       solved = reader.solve(page)
       letters = solved.map(answer => copy answer.last_bytes(1))
-      expect solved == List.filled_by(spots - 1, view => "{view + 1}: {letters[view]}")
-      expect lines[1 + seat] == "Al\tmedium\t{seat + 1}\t{letters.join(" ")}"
-      expect keys[0].all_named("pupil")[seat].words()[3..] == letters
-      expect keys[1 + seat].words()[1].starts_with("{solved.join(" · ")} · spare: ")
+      expect letters.size == spots - 1
+      expect listed.lines()[1 + seat] == "Al\tmedium\t{seat + 1}\t{letters.join(" ")}"
 
       answers.extend(solved)
       for view, drawn in page.all_named("view") {
