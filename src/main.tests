@@ -1,4 +1,5 @@
-// These tests run the real main on a simulated machine.
+// These tests run the real main on a simulated machine. What needs real streams or links is in
+// test/.
 import codec
 import sha256
 import server/scenarios { CommandResult, main_host, read_file, run_command, write_file }
@@ -29,39 +30,7 @@ fn failure_of(options: Str, exit_code: Int) -> Text {
 
 fn expect_refused(options: Str, words: Str) { expect failure_of(options, 2).contains(words) }
 
-// Expects a class's printed marking list, its sheets and its key to agree on every pupil.
-fn expect_true_class(marking_list: Str, sheets_file: Str, key_file: Str, has_spare: Bool) {
-  rows = marking_list.lines()[1..].map(line => line.split('\t').map(field => copy field))
-  sheets = pages_in(sheets_file)
-  keys = pages_in(key_file)
-  rows_in_key = keys[0].all_named("pupil")
-  expect sheets.size == rows.size and rows_in_key.size == rows.size
-
-  // After its marking list, the key has a page for each variant in use, from easy to hard.
-  in_use = ["easy", "medium", "hard"].flat_map(level => {
-    numbers = Set.of(rows.filter(row => row[1] == level).map(row => row[2]))
-    numbers.keys().sorted().map(variant => "{level} · variant {variant}")
-  })
-
-  expect keys.size == 1 + in_use.size
-
-  for seat, row in rows {
-    [name, level, variant, answers] = row else panic("a row has four fields")
-    letters = answers.split(' ').map(letter => copy letter)
-    expect rows_in_key[seat].words() == row[..3] + letters
-    expect keys[0].words().count(word => word.starts_with("View ")) == letters.size
-
-    solved = reader.solve(sheets[seat])
-    expect sheets[seat].all_named("name")[0].words() == [name]
-    expect solved == List.filled_by(letters.size, view => "{view + 1}: {letters[view]}")
-
-    own = in_use.find("{level} · variant {variant}") else panic("the level is known")
-    key_words = keys[1 + own].words()
-    (for_views, spare) = key_words[1].cut_text(" · spare: ")
-    expect key_words[0].ends_with(" · {level} · variant {variant}")
-    expect for_views == solved.join(" · ") and (spare is not none) == has_spare
-  }
-}
+// --- One puzzle ---
 
 test "the sheet is printed, or saved if it's given a name" with scenarios {
   with_tool(() => {
@@ -69,46 +38,6 @@ test "the sheet is printed, or saved if it's given a name" with scenarios {
     expect printed.exit_code == 0 and printed.stderr == "" and printed.stdout.starts_with("<svg ")
     expect run_command("--seed 5 --sheet s.svg") == CommandResult {}
     expect read_file("s.svg") == printed.stdout
-  })
-}
-
-test "the foot of a new sheet says how to make it again" with scenarios {
-  with_tool(() => {
-    page = run_command("--level hard --spots 4").stdout
-    (_, some(rest)) = page.cut_text(">seed ") else panic("no seed")
-    (seed, _) = rest.cut(' ')
-    expect rest.starts_with("{seed} · level hard · 4 spots<")
-    expect run_command("--level hard --spots 4 --seed {seed}").stdout == page
-  })
-}
-
-test "the foot gives back any seed, however far out" with scenarios {
-  with_tool(() => {
-    seed = each(0, -1, Int.min_value(), Int.max_value())
-    result = run_command("--spots 3 --seed {seed}")
-    expect result.exit_code == 0
-    expect reader.parse(result.stdout).words().last() == "seed {seed} · level medium · 3 spots"
-  })
-}
-
-test "a wrong option is refused" with scenarios {
-  with_tool(() => {
-    (options, words) = each(
-      ("--spots 2", "--spots"),
-      ("--spots 7", "--spots"),
-      ("--level tricky", "--level"),
-      ("--seed x", "--seed"),
-      ("extra", "operands"),
-    )
-
-    expect_refused(options, words)
-  })
-}
-
-test "a sheet that can't be saved is reported" with scenarios {
-  with_tool(() => {
-    expect failure_of("--sheet missing/s.svg", exit_code: 1)
-      == "standing: \"missing/s.svg\": no such file or folder\n"
   })
 }
 
@@ -136,53 +65,22 @@ test "a new sheet comes with its own key" with scenarios {
   })
 }
 
-test "the key never replaces the sheet" with scenarios {
+test "the foot of a new sheet says how to make it again" with scenarios {
   with_tool(() => {
-    expect run_command("--seed 5 --sheet s.svg --key {each("s.svg", "./s.svg")}") == CommandResult {
-      exit_code: 2,
-      stderr: "standing: the key and the sheet have one file, so only the sheet was saved\n",
-    }
-
-    expect run_command("--seed 5").stdout == read_file("s.svg")
+    page = run_command("--level hard --spots 4").stdout
+    (_, some(rest)) = page.cut_text(">seed ") else panic("no seed")
+    (seed, _) = rest.cut(' ')
+    expect rest.starts_with("{seed} · level hard · 4 spots<")
+    expect run_command("--level hard --spots 4 --seed {seed}").stdout == page
   })
 }
 
-test "a key that can't be saved is reported" with scenarios {
+test "the foot gives back any seed, however far out" with scenarios {
   with_tool(() => {
-    expect run_command("--sheet s.svg --key missing/k.svg") == CommandResult {
-      exit_code: 1,
-      stderr: "standing: \"missing/k.svg\": no such file or folder\n",
-    }
-  })
-}
-
-fn fingerprints(options: Str) -> Text {
-  expect run_command("{options} --sheet s --key k") == CommandResult {}
-  ["s", "k"].map(name => codec.hex(sha256.sha256(saved(name))[..6])).join(" ")
-}
-
-// These were taken from the program before it had variants.
-test "a seed's sheet and key keep their bytes" with scenarios {
-  with_tool(() => {
-    expect fingerprints("--seed 3") == "f207c102831a fdc5d52aad00"
-    expect fingerprints("--seed 13 --level easy --spots 3") == "cf5e6e094fdc 3e4f40a5fd3f"
-    expect fingerprints("--seed 7 --level hard --spots 4") == "4e3333cb2741 a9cc474601de"
-    expect fingerprints("--seed=-1 --level easy --spots 5") == "c0d42bacce2e 34b1f0bffc05"
-    expect fingerprints("--seed 9089 --level hard") == "c2814250c636 b22c3f9b34a1"
-  })
-}
-
-// These were taken from the program before it had --spare.
-test "a later variant's pages and a class's keep their bytes" with scenarios {
-  with_tool(() => {
-    expect fingerprints("--seed 3 --variant 4") == "50bfd13093a8 a416c7e7738c"
-    expect fingerprints("--seed 7 --level hard --spots 4 --variant 3")
-      == "6ff75c2fbbe7 2d49466dab8c"
-    expect fingerprints("--seed 21 --spots 5 --variant 2") == "d099134b7d0e dcb5d2829058"
-
-    write_file("class.txt", "Amira: easy\nBen\nCara\nDev: hard\nEli\nFay\nGus: easy\n")
-    expect fingerprints("--seed 3 --class class.txt --variants 4") == "f1f363ccddea e84bf9cd4250"
-    expect fingerprints("--seed 13 --spots 4 --class class.txt") == "cde9d2eaef71 af6d827ec32c"
+    seed = each(0, -1, Int.min_value(), Int.max_value())
+    result = run_command("--spots 3 --seed {seed}")
+    expect result.exit_code == 0
+    expect reader.parse(result.stdout).words().last() == "seed {seed} · level medium · 3 spots"
   })
 }
 
@@ -204,18 +102,27 @@ test "a later variant has its own key, and the foot of both says which it is" wi
   })
 }
 
-test "a variant is from 1 to 4, and less than the number of spots" with scenarios {
+test "with --spare, the key names the spare, and the foot of both pages says so" with scenarios {
   with_tool(() => {
-    spots = each(3..=6)
-    variant = each(0..=5)
-    options = "--seed 3 --spots {spots} --variant {variant} --sheet s.svg"
-    if 1 <= variant <= 4 and variant < spots {
-      expect run_command(options) == CommandResult {} and read_file("s.svg") is not none
-    } else {
-      expect_refused(options, "--variant")
-    }
+    (option, letters, line, foot) = each(
+      ("", "1\tC A D", "1: C · 2: A · 3: D · spare: B", "4 spots · spare"),
+      ("--variant 2", "2\tD C B", "1: D · 2: C · 3: B · spare: A", "4 spots · variant 2 · spare"),
+    )
+
+    pages = "--sheet sheet.svg --key key.svg"
+    expect run_command("--seed 7 --level hard --spots 4 --spare --answers {pages} {option}")
+      == CommandResult { stdout: "seed 7\n-\thard\t{letters}\n" }
+
+    sheet_page = reader.parse(saved("sheet.svg"))
+    key_words = reader.parse(saved("key.svg")).words()
+    expect line.starts_with("{reader.solve(sheet_page).join(" · ")} · spare")
+      and key_words.has(line)
+    expect sheet_page.words().last() == "seed 7 · level hard · {foot}"
+    expect key_words.last() == sheet_page.words().last()
   })
 }
+
+// --- One puzzle's marking list ---
 
 test "the marking list is printed in place of the sheet" with scenarios {
   with_tool(() => {
@@ -242,6 +149,19 @@ test "the marking list of a new sheet gives its seed" with scenarios {
   })
 }
 
+test "--spare leaves the last letter off the marking list" with scenarios {
+  with_tool(() => {
+    (options, stdout) = each(
+      ("--seed 3", "seed 3\n-\tmedium\t1\tA F B C E\n"),
+      ("--seed 13 --spots 4 --variant 1", "seed 13\n-\tmedium\t1\tA B D\n"),
+    )
+
+    expect run_command("{options} --spare --answers") == CommandResult { stdout }
+  })
+}
+
+// --- A class ---
+
 test "the marking list has a line for each pupil" with scenarios {
   with_tool(() => {
     expect run_class("Amira: easy\nBen\nChloé: hard\n", "--seed 3 --answers") == CommandResult {
@@ -250,24 +170,28 @@ test "the marking list has a line for each pupil" with scenarios {
   })
 }
 
-test "there's no marking list for a village that nobody has" with scenarios {
-  with_tool(() => {
-    write_file("class.txt", "Amira\nBen\n")
-    options = each(
-      "--answers",
-      "--spots 3 --answers --key key.svg",
-      "--class class.txt --answers",
-      "--class class.txt --answers --key key.html",
-    )
-
-    expect_refused(options, "--seed")
-  })
-}
-
 test "two pupils at one level get two variants, each with every view" with scenarios {
   with_tool(() => {
     expect run_class("Amira\nBen\n", "--seed 21 --answers") == CommandResult {
       stdout: "seed 21\nAmira\tmedium\t1\tB F C E D A\nBen\tmedium\t2\tD C E A B F\n",
+    }
+  })
+}
+
+test "--spare works at every level of a class" with scenarios {
+  with_tool(() => {
+    options = "--seed 21 --spare --answers --sheet sheets.html --key key.html"
+    expect run_class("Amira: easy\nBen\nChloé: hard\n", options) == CommandResult {
+      stdout: "seed 21\nAmira\teasy\t1\tF A D B E\nBen\tmedium\t1\tB F C E D\nChloé\thard\t1\tA E B C F\n",
+    }
+  })
+}
+
+test "and with just one variant" with scenarios {
+  with_tool(() => {
+    options = "--seed 5 --level easy --spots 5 --variants 1 --spare --answers"
+    expect run_class("Amira\nBen: hard\nCara\n", options) == CommandResult {
+      stdout: "seed 5\nAmira\teasy\t1\tB E C D\nBen\thard\t1\tA D C E\nCara\teasy\t1\tB E C D\n",
     }
   })
 }
@@ -312,6 +236,40 @@ test "the marking list keeps a name's invisible marks" with scenarios {
 
       """
   })
+}
+
+// Expects a class's printed marking list, its sheets and its key to agree on every pupil.
+fn expect_true_class(marking_list: Str, sheets_file: Str, key_file: Str, has_spare: Bool) {
+  rows = marking_list.lines()[1..].map(line => line.split('\t').map(field => copy field))
+  sheets = pages_in(sheets_file)
+  keys = pages_in(key_file)
+  rows_in_key = keys[0].all_named("pupil")
+  expect sheets.size == rows.size and rows_in_key.size == rows.size
+
+  // After its marking list, the key has a page for each variant in use, from easy to hard.
+  in_use = ["easy", "medium", "hard"].flat_map(level => {
+    numbers = Set.of(rows.filter(row => row[1] == level).map(row => row[2]))
+    numbers.keys().sorted().map(variant => "{level} · variant {variant}")
+  })
+
+  expect keys.size == 1 + in_use.size
+
+  for seat, row in rows {
+    [name, level, variant, answers] = row else panic("a row has four fields")
+    letters = answers.split(' ').map(letter => copy letter)
+    expect rows_in_key[seat].words() == row[..3] + letters
+    expect keys[0].words().count(word => word.starts_with("View ")) == letters.size
+
+    solved = reader.solve(sheets[seat])
+    expect sheets[seat].all_named("name")[0].words() == [name]
+    expect solved == List.filled_by(letters.size, view => "{view + 1}: {letters[view]}")
+
+    own = in_use.find("{level} · variant {variant}") else panic("the level is known")
+    key_words = keys[1 + own].words()
+    (for_views, spare) = key_words[1].cut_text(" · spare: ")
+    expect key_words[0].ends_with(" · {level} · variant {variant}")
+    expect for_views == solved.join(" · ") and (spare is not none) == has_spare
+  }
 }
 
 test "a class's marking list is true of its saved sheets, and is in its key" with scenarios {
@@ -402,6 +360,104 @@ test "forty pupils and an invisible line get forty sheets, and one list in both 
   })
 }
 
+test "with --spare, a level's sheets have the same pictures, and copying gets none right"
+    with scenarios {
+  with_tool(() => {
+    (spots, count) = each((4, 3), (5, 4), (6, 4))
+    options = "--seed 13 --spots {spots} --variants {count} --spare --answers --sheet s --key k"
+    listed = run_class("Al\n".repeat(count), options).stdout
+    expect_true_class(listed, "s", "k", has_spare: true)
+
+    sheets = pages_in("s")
+    expect sheets.size == count
+
+    var pictures = Map<List<Text>, List<(Int, Text)>>(), answers = Set<Text>()
+    for seat, page in sheets {
+      solved = reader.solve(page)
+      letters = solved.map(answer => copy answer.last_bytes(1))
+      expect letters.size == spots - 1
+      expect listed.lines()[1 + seat] == "Al\tmedium\t{seat + 1}\t{letters.join(" ")}"
+
+      answers.extend(solved)
+      for view, drawn in page.all_named("view") {
+        picture = drawn.all_tagged("polygon").map(node => node.line)
+        pictures.get_or_insert(picture, []).push((view, letters[view]))
+      }
+    }
+
+    expect pictures.size == spots - 1 and answers.size == (spots - 1) * count
+    for _, seen in pictures {
+      expect Set.of(seen.map(one => one.0)).size == count
+      expect Set.of(seen.map(one => one.1)).size == count
+    }
+  })
+}
+
+// --- Wrong options and wrong lists ---
+
+test "the help says which kind of file each page is" with scenarios {
+  with_tool(() => {
+    option = each("--sheet", "--key")
+    help = run_command("--help").stdout
+    [line] =
+      help.lines().filter(one => one.trim().starts_with(option)) else panic("it has one line")
+    expect line.contains("SVG") and line.contains("HTML")
+  })
+}
+
+test "a wrong option is refused" with scenarios {
+  with_tool(() => {
+    (options, words) = each(
+      ("--spots 2", "--spots"),
+      ("--spots 7", "--spots"),
+      ("--level tricky", "--level"),
+      ("--seed x", "--seed"),
+      ("extra", "operands"),
+    )
+
+    expect_refused(options, words)
+  })
+}
+
+test "a variant is from 1 to 4, and less than the number of spots" with scenarios {
+  with_tool(() => {
+    spots = each(3..=6)
+    variant = each(0..=5)
+    options = "--seed 3 --spots {spots} --variant {variant} --sheet s.svg"
+    if 1 <= variant <= 4 and variant < spots {
+      expect run_command(options) == CommandResult {} and read_file("s.svg") is not none
+    } else {
+      expect_refused(options, "--variant")
+    }
+  })
+}
+
+test "--variants needs a class, even if it's the default" with scenarios {
+  with_tool(() => expect_refused("--variants 2", "needs --class"))
+}
+
+test "--spare is refused with three spots, and nothing is written" with scenarios {
+  with_tool(() => {
+    write_file("class.txt", "Amira\nBen\n")
+    more = each("", "--sheet s --key k", "--class class.txt --sheet s --key k", "--variant 3")
+    expect_refused("--seed 3 --spots 3 --spare --answers {more}", "--spare")
+  })
+}
+
+test "there's no marking list for a village that nobody has" with scenarios {
+  with_tool(() => {
+    write_file("class.txt", "Amira\nBen\n")
+    options = each(
+      "--answers",
+      "--spots 3 --answers --key key.svg",
+      "--class class.txt --answers",
+      "--class class.txt --answers --key key.html",
+    )
+
+    expect_refused(options, "--seed")
+  })
+}
+
 test "wrong options or a wrong list are refused, and nothing is written" with scenarios {
   with_tool(() => {
     (list, options, words) = each(
@@ -422,14 +478,56 @@ test "wrong options or a wrong list are refused, and nothing is written" with sc
   })
 }
 
-test "--variants needs a class, even if it's the default" with scenarios {
-  with_tool(() => expect_refused("--variants 2", "needs --class"))
-}
+// --- Where the pages go ---
 
 test "a list that can't be read is reported, and nothing is written" with scenarios {
   with_tool(() => {
     expect failure_of("--class class.txt --answers --sheet s.html", exit_code: 1)
       == "standing: \"class.txt\": no such file or folder\n"
+  })
+}
+
+test "a sheet that can't be saved is reported" with scenarios {
+  with_tool(() => {
+    expect failure_of("--sheet missing/s.svg", exit_code: 1)
+      == "standing: \"missing/s.svg\": no such file or folder\n"
+  })
+}
+
+test "a key that can't be saved is reported" with scenarios {
+  with_tool(() => {
+    expect run_command("--sheet s.svg --key missing/k.svg") == CommandResult {
+      exit_code: 1,
+      stderr: "standing: \"missing/k.svg\": no such file or folder\n",
+    }
+  })
+}
+
+test "no page replaces the class list" with scenarios {
+  with_tool(() => {
+    write_file("class.txt", "Amira\nBen\n")
+    pages = each("--sheet ./class.txt", "--key class.txt", "--sheet s.html --key ./class.txt")
+    expect_refused("--class class.txt --seed 13 --spots 3 {pages}", "leads to the class list")
+    expect run_command("--seed 13 --spots 3 --class class.txt --answers")
+      == CommandResult { stdout: "seed 13\nAmira\tmedium\t1\tB C A\nBen\tmedium\t2\tC A B\n" }
+  })
+}
+
+test "the key never replaces the sheet" with scenarios {
+  with_tool(() => {
+    expect run_command("--seed 5 --sheet s.svg --key {each("s.svg", "./s.svg")}") == CommandResult {
+      exit_code: 2,
+      stderr: "standing: the key and the sheet have one file, so only the sheet was saved\n",
+    }
+
+    expect run_command("--seed 5").stdout == read_file("s.svg")
+  })
+}
+
+test "a class's key never replaces its sheets" with scenarios {
+  with_tool(() => {
+    expect run_class("Amira\nBen\n", "--seed 3 --sheet s.html --key ./s.html").exit_code == 2
+    expect run_class("Amira\nBen\n", "--seed 3").stdout == read_file("s.html")
   })
 }
 
@@ -468,119 +566,33 @@ test "a file that's named as SVG only ever holds SVG, and any other name will do
   })
 }
 
-test "the help says which kind of file each page is" with scenarios {
+// --- Pages that are already printed ---
+
+// A teacher may make a page again long after it was printed, so a change to any of these matters.
+fn fingerprints(options: Str) -> Text {
+  expect run_command("{options} --sheet s --key k") == CommandResult {}
+  ["s", "k"].map(name => codec.hex(sha256.sha256(saved(name))[..6])).join(" ")
+}
+
+test "a seed's sheet and key keep their bytes" with scenarios {
   with_tool(() => {
-    option = each("--sheet", "--key")
-    help = run_command("--help").stdout
-    [line] =
-      help.lines().filter(one => one.trim().starts_with(option)) else panic("it has one line")
-    expect line.contains("SVG") and line.contains("HTML")
+    expect fingerprints("--seed 3") == "f207c102831a fdc5d52aad00"
+    expect fingerprints("--seed 13 --level easy --spots 3") == "cf5e6e094fdc 3e4f40a5fd3f"
+    expect fingerprints("--seed 7 --level hard --spots 4") == "4e3333cb2741 a9cc474601de"
+    expect fingerprints("--seed=-1 --level easy --spots 5") == "c0d42bacce2e 34b1f0bffc05"
+    expect fingerprints("--seed 9089 --level hard") == "c2814250c636 b22c3f9b34a1"
   })
 }
 
-test "no page replaces the class list" with scenarios {
+test "a later variant's pages and a class's keep their bytes" with scenarios {
   with_tool(() => {
-    write_file("class.txt", "Amira\nBen\n")
-    pages = each("--sheet ./class.txt", "--key class.txt", "--sheet s.html --key ./class.txt")
-    expect_refused("--class class.txt --seed 13 --spots 3 {pages}", "leads to the class list")
-    expect run_command("--seed 13 --spots 3 --class class.txt --answers")
-      == CommandResult { stdout: "seed 13\nAmira\tmedium\t1\tB C A\nBen\tmedium\t2\tC A B\n" }
-  })
-}
+    expect fingerprints("--seed 3 --variant 4") == "50bfd13093a8 a416c7e7738c"
+    expect fingerprints("--seed 7 --level hard --spots 4 --variant 3")
+      == "6ff75c2fbbe7 2d49466dab8c"
+    expect fingerprints("--seed 21 --spots 5 --variant 2") == "d099134b7d0e dcb5d2829058"
 
-test "a class's key never replaces its sheets" with scenarios {
-  with_tool(() => {
-    expect run_class("Amira\nBen\n", "--seed 3 --sheet s.html --key ./s.html").exit_code == 2
-    expect run_class("Amira\nBen\n", "--seed 3").stdout == read_file("s.html")
-  })
-}
-
-test "--spare leaves the last letter off the marking list" with scenarios {
-  with_tool(() => {
-    (options, stdout) = each(
-      ("--seed 3", "seed 3\n-\tmedium\t1\tA F B C E\n"),
-      ("--seed 13 --spots 4 --variant 1", "seed 13\n-\tmedium\t1\tA B D\n"),
-    )
-
-    expect run_command("{options} --spare --answers") == CommandResult { stdout }
-  })
-}
-
-test "with --spare, the key names the spare, and the foot of both pages says so" with scenarios {
-  with_tool(() => {
-    (option, letters, line, foot) = each(
-      ("", "1\tC A D", "1: C · 2: A · 3: D · spare: B", "4 spots · spare"),
-      ("--variant 2", "2\tD C B", "1: D · 2: C · 3: B · spare: A", "4 spots · variant 2 · spare"),
-    )
-
-    pages = "--sheet sheet.svg --key key.svg"
-    expect run_command("--seed 7 --level hard --spots 4 --spare --answers {pages} {option}")
-      == CommandResult { stdout: "seed 7\n-\thard\t{letters}\n" }
-
-    sheet_page = reader.parse(saved("sheet.svg"))
-    key_words = reader.parse(saved("key.svg")).words()
-    expect line.starts_with("{reader.solve(sheet_page).join(" · ")} · spare")
-      and key_words.has(line)
-    expect sheet_page.words().last() == "seed 7 · level hard · {foot}"
-    expect key_words.last() == sheet_page.words().last()
-  })
-}
-
-test "--spare is refused with three spots, and nothing is written" with scenarios {
-  with_tool(() => {
-    write_file("class.txt", "Amira\nBen\n")
-    more = each("", "--sheet s --key k", "--class class.txt --sheet s --key k", "--variant 3")
-    expect_refused("--seed 3 --spots 3 --spare --answers {more}", "--spare")
-  })
-}
-
-test "--spare works at every level of a class" with scenarios {
-  with_tool(() => {
-    options = "--seed 21 --spare --answers --sheet sheets.html --key key.html"
-    expect run_class("Amira: easy\nBen\nChloé: hard\n", options) == CommandResult {
-      stdout: "seed 21\nAmira\teasy\t1\tF A D B E\nBen\tmedium\t1\tB F C E D\nChloé\thard\t1\tA E B C F\n",
-    }
-  })
-}
-
-test "and with just one variant" with scenarios {
-  with_tool(() => {
-    options = "--seed 5 --level easy --spots 5 --variants 1 --spare --answers"
-    expect run_class("Amira\nBen: hard\nCara\n", options) == CommandResult {
-      stdout: "seed 5\nAmira\teasy\t1\tB E C D\nBen\thard\t1\tA D C E\nCara\teasy\t1\tB E C D\n",
-    }
-  })
-}
-
-test "with --spare, a level's sheets have the same pictures, and copying gets none right"
-    with scenarios {
-  with_tool(() => {
-    (spots, count) = each((4, 3), (5, 4), (6, 4))
-    options = "--seed 13 --spots {spots} --variants {count} --spare --answers --sheet s --key k"
-    listed = run_class("Al\n".repeat(count), options).stdout
-    expect_true_class(listed, "s", "k", has_spare: true)
-
-    sheets = pages_in("s")
-    expect sheets.size == count
-
-    var pictures = Map<List<Text>, List<(Int, Text)>>(), answers = Set<Text>()
-    for seat, page in sheets {
-      solved = reader.solve(page)
-      letters = solved.map(answer => copy answer.last_bytes(1))
-      expect letters.size == spots - 1
-      expect listed.lines()[1 + seat] == "Al\tmedium\t{seat + 1}\t{letters.join(" ")}"
-
-      answers.extend(solved)
-      for view, drawn in page.all_named("view") {
-        picture = drawn.all_tagged("polygon").map(node => node.line)
-        pictures.get_or_insert(picture, []).push((view, letters[view]))
-      }
-    }
-
-    expect pictures.size == spots - 1 and answers.size == (spots - 1) * count
-    for _, seen in pictures {
-      expect Set.of(seen.map(one => one.0)).size == count
-      expect Set.of(seen.map(one => one.1)).size == count
-    }
+    write_file("class.txt", "Amira: easy\nBen\nCara\nDev: hard\nEli\nFay\nGus: easy\n")
+    expect fingerprints("--seed 3 --class class.txt --variants 4") == "f1f363ccddea e84bf9cd4250"
+    expect fingerprints("--seed 13 --spots 4 --class class.txt") == "cde9d2eaef71 af6d827ec32c"
   })
 }
