@@ -75,12 +75,12 @@ test "the key's letters, reasons and lines are true of the sheet" {
   expect_true_key(each(0..6), each(Level.all), 4)
 }
 
-test "and are for the largest sheets" {
+test "the key's letters, reasons and lines are true of the largest sheets" {
   set_time_limit(120s)
   expect_true_key(1, each(Level.all), 6)
 }
 
-test "and are with a spare, which the key names, and rules out for every view" {
+test "with a spare, the key is true of the sheet, names the spare and rules it out for every view" {
   set_time_limit(120s)
   expect_true_key(each(3, 13), each(Level.all), each(4, 5, 6), has_spare: true)
 }
@@ -171,12 +171,12 @@ test "a card numbers only the landmarks that show in its picture" (sample: Sampl
   expect_true_lists(sample)
 }
 
-test "and does on the most crowded sheets" {
+test "on the most crowded sheets, a card numbers only the landmarks that show" {
   set_time_limit(120s)
   expect_true_lists(Sample { seed: each(0..40), level: :medium, spots: 6 })
 }
 
-test "and does where two are obscured in one view" {
+test "where two landmarks are obscured in one view, a card numbers only those that show" {
   set_time_limit(120s)
   expect_true_lists(Sample { seed: 9089, level: :medium, spots: 6 })
 }
@@ -234,7 +234,7 @@ test "a number on the map is inside the frame, and clear of the letters" (sample
   expect_whole_tags(sample)
 }
 
-test "and is where there's no room beyond a letter" {
+test "a number with no room beyond a letter stays inside the frame, and clear of the letters" {
   set_time_limit(120s)
   expect_whole_tags(Sample { seed: each(178, 344), level: :medium, spots: 6 })
 }

@@ -187,7 +187,7 @@ test "--spare works at every level of a class" with scenarios {
   })
 }
 
-test "and with just one variant" with scenarios {
+test "with --spare and just one variant, a level's pupils get the same answers" with scenarios {
   with_tool(() => {
     options = "--seed 5 --level easy --spots 5 --variants 1 --spare --answers"
     expect run_class("Amira\nBen: hard\nCara\n", options) == CommandResult {

@@ -40,7 +40,7 @@ test "any seed gives a good puzzle" (seed: Int, level: Level, count: FewSpots) {
   expect_good_puzzle(seed, level, count)
 }
 
-test "so do the largest sheets" {
+test "a sheet with five or six spots has a good puzzle" {
   set_time_limit(120s)
   expect_good_puzzle(each(1, 2), each(Level.all), each(5, 6))
 }

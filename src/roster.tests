@@ -95,7 +95,7 @@ test "an invisible mark doesn't lengthen a name, or spoil a level" {
   expect read_back("{name}\nBen: easy\u{200e}\n") == ["{name}/hard", "Ben/easy"]
 }
 
-test "nor does one between a letter and its accent" {
+test "an invisible mark between a letter and its accent doesn't lengthen a name" {
   name = "e{each("\u{200b}", "\u{115f}", "\u{3164}")}\u{301}".repeat(30)
   expect read_back(name) == ["{name}/hard"]
 }

@@ -30,7 +30,7 @@ test "a reader with only the sheet finds one spot for each view" (seed: Int, lev
   expect_solvable(seed, level, 3)
 }
 
-test "and does on the largest sheets" {
+test "on the largest sheets, a reader finds one spot for each view" {
   set_time_limit(120s)
   expect_solvable(each(1, 2), each(Level.all), 6)
 }
@@ -89,7 +89,7 @@ test "no view hides more landmarks than the sheet warns of" (sample: Sample) {
   expect_true_warning(sample)
 }
 
-test "and none does where two are out of sight" {
+test "where two landmarks are out of sight in one view, the sheet warns of more than one" {
   set_time_limit(120s)
   expect_true_warning(Sample { seed: each(9089, 1932), level: :medium, spots: 6 })
 }
@@ -152,7 +152,7 @@ test "each label on the map names the landmark that's nearest to it" (sample: Sa
   expect_true_labels(sample)
 }
 
-test "and does where the side with the most room is beside another landmark" {
+test "a label stays nearest to its own landmark, though there's more room beside another" {
   set_time_limit(120s)
   expect_true_labels(Sample {
     seed: each(2163, 4485, 10186, 11318, 11849),
