@@ -1,7 +1,4 @@
-import ./landmark { Kind }
-
-fn meters(x: Int, y: Int) -> Point { Point { x: x * 100, y: y * 100 } }
-fn at(kind: Kind, x: Int, y: Int) -> Landmark { Landmark(kind, meters(x, y), 0.0) }
+import ./samples { at, meters }
 
 // The towers swap as you cross x = 0. The barn is on the right from anywhere in the south.
 const triangle: List<Landmark> = [

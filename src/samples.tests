@@ -1,7 +1,12 @@
-// The options and the names that generated tests make their pages from.
+// The places, options and names that the tests make their puzzles and pages from.
 import sim
+import ./geometry { Point }
+import ./landmark { Kind, Landmark }
 import ./maker { SpotCount }
 import ./puzzle { Level, Puzzle }
+
+pub fn meters(x: Int, y: Int) -> Point { Point { x: x * 100, y: y * 100 } }
+pub fn at(kind: Kind, x: Int, y: Int) -> Landmark { Landmark(kind, meters(x, y), 0.0) }
 
 // A large easy sheet takes seconds to find, so it's only tried on fixed seeds.
 pub data Sample { seed: Int, level: Level, spots: SpotCount } where level != :easy or spots <= 4

@@ -1,9 +1,7 @@
 import random
 import ./landmark { Kind }
+import ./samples { at, meters }
 import ./village { Village }
-
-fn meters(x: Int, y: Int) -> Point { Point { x: x * 100, y: y * 100 } }
-fn at(kind: Kind, x: Int, y: Int) -> Landmark { Landmark(kind, meters(x, y), 0.0) }
 
 fn seen(landmarks: [Landmark], eye: Point) -> List<Kind> {
   visible_order(landmarks, eye).map(landmark => landmark.kind)
