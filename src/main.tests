@@ -128,6 +128,8 @@ test "the marking list is printed in place of the sheet" with scenarios {
   with_tool(() => {
     expect run_command("--seed 13 --level hard --spots 3 --variant 2 --answers")
       == CommandResult { stdout: "seed 13\n-\thard\t2\tC A B\n" }
+    expect run_command("--seed 28 --variant 4 --spare --answers")
+      == CommandResult { stdout: "seed 28\n-\tmedium\t4\tA D B F E\n" }
   })
 }
 
@@ -139,6 +141,14 @@ test "the pages are still saved beside the marking list" with scenarios {
     expect run_command("--seed 3 --answers --key k3.svg") == listed
     expect read_file("s2.svg") == read_file("s.svg")
     expect read_file(each("k2.svg", "k3.svg")) == read_file("k.svg")
+  })
+}
+
+test "a key that's saved without its sheet has the marking list's letters" with scenarios {
+  with_tool(() => {
+    expect run_command("--seed=-1 --level easy --spots 5 --answers --key key.svg")
+      == CommandResult { stdout: "seed -1\n-\teasy\t1\tE D A C B\n" }
+    expect reader.parse(saved("key.svg")).words().has("1: E · 2: D · 3: A · 4: C · 5: B")
   })
 }
 
@@ -174,6 +184,27 @@ test "two pupils at one level get two variants, each with every view" with scena
   with_tool(() => {
     expect run_class("Amira\nBen\n", "--seed 21 --answers") == CommandResult {
       stdout: "seed 21\nAmira\tmedium\t1\tB F C E D A\nBen\tmedium\t2\tD C E A B F\n",
+    }
+  })
+}
+
+test "the variants start again after the last, with a spare or without" with scenarios {
+  with_tool(() => {
+    result = run_class("Amira\nBen\nCara\nDev\nEli\n", "--seed 16 --variants 4 --answers")
+    expect result.exit_code == 0
+    expect result.stdout == """
+      seed 16
+      Amira\tmedium\t1\tC A F E D B
+      Ben\tmedium\t2\tD F E B C A
+      Cara\tmedium\t3\tF E A C B D
+      Dev\tmedium\t4\tE D B F A C
+      Eli\tmedium\t1\tC A F E D B
+
+      """
+
+    options = "--seed 6 --spots 4 --variants 3 --spare --answers"
+    expect run_class("Amira\nBen\nCara\nDev\n", options) == CommandResult {
+      stdout: "seed 6\nAmira\tmedium\t1\tB D A\nBen\tmedium\t2\tC B D\nCara\tmedium\t3\tD C B\nDev\tmedium\t1\tB D A\n",
     }
   })
 }
@@ -482,15 +513,17 @@ test "wrong options or a wrong list are refused, and nothing is written" with sc
 
 test "a list that can't be read is reported, and nothing is written" with scenarios {
   with_tool(() => {
-    expect failure_of("--class class.txt --answers --sheet s.html", exit_code: 1)
+    options = each("--sheet s.html", "--seed 5 --sheet sheets.html")
+    expect failure_of("--class class.txt --answers {options}", exit_code: 1)
       == "standing: \"class.txt\": no such file or folder\n"
   })
 }
 
 test "a sheet that can't be saved is reported" with scenarios {
   with_tool(() => {
-    expect failure_of("--sheet missing/s.svg", exit_code: 1)
-      == "standing: \"missing/s.svg\": no such file or folder\n"
+    (options, name) = each(("", "missing/s.svg"), ("--seed 5 --answers", "missing/sheet.svg"))
+    expect failure_of("{options} --sheet {name}", exit_code: 1)
+      == "standing: \"{name}\": no such file or folder\n"
   })
 }
 
@@ -513,14 +546,28 @@ test "no page replaces the class list" with scenarios {
   })
 }
 
+test "a bad line is reported ahead of too many pupils, or a page that leads to the list"
+    with scenarios {
+  with_tool(() => {
+    write_file("class.txt", "Al\n".repeat(41) + "Ben\u{2028}\u{200b}\n")
+    expect_refused("--seed 5 --class class.txt --answers --sheet class.txt", "line 42")
+  })
+}
+
 test "the key never replaces the sheet" with scenarios {
   with_tool(() => {
-    expect run_command("--seed 5 --sheet s.svg --key {each("s.svg", "./s.svg")}") == CommandResult {
+    (options, sheet_file) = each(
+      ("--sheet s.svg --key s.svg", "s.svg"),
+      ("--sheet s.svg --key ./s.svg", "s.svg"),
+      ("--answers --sheet page.svg --key ./page.svg", "page.svg"),
+    )
+
+    expect run_command("--seed 5 {options}") == CommandResult {
       exit_code: 2,
       stderr: "standing: the key and the sheet have one file, so only the sheet was saved\n",
     }
 
-    expect run_command("--seed 5").stdout == read_file("s.svg")
+    expect run_command("--seed 5").stdout == read_file(sheet_file)
   })
 }
 
