@@ -1,9 +1,11 @@
 #!/bin/sh
-# Sends the sheet and the key to one place, in ways that a simulated machine can't. The pupils' page
-# has to end up with just the sheet, however each of the two is named.
+# Sends the marking list to a page's file, and a page to the class list's, by links and streams that
+# a simulated machine doesn't have. Neither may land there.
+#
+# A sheet and a key that are sent to one file are left to delivered.sh.
 set -eu
 
-"$PROGRAM" --seed 5 > sheet.svg
+"$PROGRAM" --seed 5 --key key.svg > sheet.svg
 ln -s page.svg link.svg
 
 run() {
@@ -12,38 +14,7 @@ run() {
   echo $code > code
 }
 
-expect_only_the_sheet() {
-  echo "trying $1"
-  rm -f page.svg
-  eval "run $1"
-  cmp page.svg sheet.svg
-  test "$(cat code)" = 2
-  grep -q 'only the sheet' message
-}
-
-for key in page.svg ./page.svg link.svg; do
-  expect_only_the_sheet "--key $key --sheet page.svg"
-  expect_only_the_sheet "--key $key --sheet link.svg"
-done
-
-for redirect in '>' '>>'; do
-  expect_only_the_sheet "--sheet page.svg --key /dev/stdout $redirect page.svg"
-done
-
-for sheet in '--sheet /dev/stdout' ''; do
-  for key in page.svg ./page.svg link.svg /dev/stdout; do
-    expect_only_the_sheet "$sheet --key $key > page.svg"
-    expect_only_the_sheet "$sheet --key $key >> page.svg"
-  done
-
-  expect_only_the_sheet "$sheet --key /dev/stdout | cat > page.svg"
-done
-
-# Two places are still fine, with either page on a pipe.
-"$PROGRAM" --seed 5 --key key.svg | cmp - sheet.svg
-"$PROGRAM" --seed 5 --sheet page.svg --key /dev/stdout | cmp - key.svg
-
-# Nor does the marking list land in a page's file. Both pages are still saved.
+# The marking list doesn't land in a page's file. Both pages are still saved.
 expect_no_list() {
   echo "trying $2"
   rm -f page.svg other.svg
