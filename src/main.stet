@@ -1,13 +1,13 @@
 // The command, which makes one puzzle or a whole class's, and writes the pages.
 import cli
 import io
-import ./handout { Handout }
+import ./handout
 import ./key
+import ./lesson { Lesson }
 import ./maker { SpotCount }
 import ./marking
 import ./puzzle { Level, VariantNumber }
 import ./roster
-import ./sheet
 import ./variants
 
 // Draws a village from several spots along its road, as a puzzle: which view is from which spot?
@@ -58,7 +58,7 @@ fn main() -> u8 {
   // A new seed is short, since a teacher may type it in again from the foot of the page.
   seed = options.seed else Random.below(1_000_000)
 
-  write_all(options, hand_out(options, seed), seed) catch e {
+  run(options, seed) catch e {
     return match e {
       SameFile(clash) => io.report(2, "standing: {clash.message}")
       roster.Problem(problem) => io.report(2, "standing: {problem}")
@@ -76,72 +76,64 @@ table SameFile      | message: LogLine {
   answers_and_key   | "the marking list and the key have one file, so the list wasn't printed"
 }
 
-// Without a class, there's one handout.
-fn hand_out(options: Options, seed: Int) -> List<Handout> {
-  list = options.class?.path() else {
+// This is all that a run writes, in order, and all that stops it besides a file that can't be read
+// or written. No output may land in the class list, or in another's file.
+fn run(options: Options, seed: Int) {
+  claim before key.draw(_, _) { is_clear_of_sheet(options) }
+  claim before key.draw_class(_, _) { is_clear_of_sheet(options) }
+
+  sheet_file = options.sheet?.path()
+  key_file = options.key?.path()
+
+  lesson = if options.class?.path() is some(list) {
+    pupils = roster.parse(io.read(list), options.level)
+    if leads_to(sheet_file, list) or leads_to(key_file, list) { fail SameFile.page_and_class }
+    Lesson.class(handout.deal(pupils, seed, options.spots, options.variants else 2, options.spare))
+  } else {
     first = maker.make(seed, options.level, options.spots, options.spare)
-    return [Handout { name: "-", puzzle: variants.all_of(first)[(options.variant else 1) - 1] }]
+    Lesson.single(variants.all_of(first)[(options.variant else 1) - 1])
   }
 
-  pupils = roster.parse(io.read(list), options.level)
-  if leads_to(options.sheet?.path(), list) or leads_to(options.key?.path(), list) {
-    fail SameFile.page_and_class
+  // A save puts a new file in the place of the one that a stream goes to, so streams are compared
+  // before anything is saved.
+  answers_land_in_sheet = options.answers and leads_to(sheet_file, "/dev/stdout")
+  answers_land_in_key = options.answers and leads_to(key_file, "/dev/stdout")
+  pages_share_stream = (leads_to(sheet_file, "/dev/stdout") and leads_to(key_file, "/dev/stdout"))
+    or (leads_to(sheet_file, "/dev/stderr") and leads_to(key_file, "/dev/stderr"))
+
+  // First comes the sheet, unless the marking list is printed in its place.
+  has_sheet = options.sheet is not none or not options.answers
+  if has_sheet { write_sheet(options, lesson, seed) }
+
+  // Then the key. Two names can only be compared now that the sheet's file exists.
+  if key_file is some(path) {
+    if has_sheet and (pages_share_stream or io.is_same_file(sheet_file else "/dev/stdout", path)) {
+      fail SameFile.key_and_sheet
+    }
+
+    pages = lesson.draw_key(seed)
+    io.save_or_print(path, add => add(pages))
   }
 
-  handout.deal(pupils, seed, options.spots, options.variants else 2, options.spare)
-}
-
-fn write_all(options: Options, handouts: [Handout], seed: Int) {
-  // These are asked first, since a save puts a new file in the place of the one that's printed to.
-  lands_in_sheet = options.answers and leads_to(options.sheet?.path(), "/dev/stdout")
-  lands_in_key = options.answers and leads_to(options.key?.path(), "/dev/stdout")
-  shares_stream = has_both_pages(options, "/dev/stdout") or has_both_pages(options, "/dev/stderr")
-  write_pages(options, handouts, seed, shares_stream)
-
-  if lands_in_sheet { fail SameFile.answers_and_sheet }
-  if lands_in_key { fail SameFile.answers_and_key }
-  if options.answers { io.write_stdout(marking.as_text(handouts, seed)) }
-}
-
-fn has_both_pages(options: Options, stream: Path) -> Bool {
-  leads_to(options.sheet?.path(), stream) and leads_to(options.key?.path(), stream)
+  // The marking list is last.
+  if answers_land_in_sheet { fail SameFile.answers_and_sheet }
+  if answers_land_in_key { fail SameFile.answers_and_key }
+  if options.answers { io.write_stdout(lesson.marking_list(seed)) }
 }
 
 fn leads_to(output: Path?, file: Path) -> Bool {
   output is some(path) and io.is_same_file(path, file)
 }
 
-fn write_pages(options: Options, handouts: [Handout], seed: Int, shares_stream: Bool) {
-  // If there's a sheet, the answers are only drawn once their file is known not to be the sheet's.
-  claim before key.draw(_, _) {
-    (options.answers and options.sheet is none) or io.is_same_file returned false
-  }
-
-  claim before key.draw_class(_, _) {
-    (options.answers and options.sheet is none) or io.is_same_file returned false
-  }
-
-  is_class = options.class is not none
-  has_sheet = options.sheet is not none or not options.answers
-  if has_sheet { write_sheet(options, handouts, seed) }
-
-  key_file = options.key else return
-  if shares_stream { fail SameFile.key_and_sheet }
-
-  // Two names can only be compared once the file exists. A printed sheet may be in a file too.
-  sheet_path: Path = options.sheet?.path() else "/dev/stdout"
-  if has_sheet and io.is_same_file(sheet_path, key_file.path()) { fail SameFile.key_and_sheet }
-
-  keys = if is_class { key.draw_class(handouts, seed) } else { key.draw(handouts[0].puzzle, seed) }
-  io.save_or_print(key_file.path(), add => add(keys))
+fn write_sheet(options: Options, lesson: Lesson, seed: Int) {
+  pages = lesson.draw_sheet(seed)
+  io.save_or_print(options.sheet?.path(), add => add(pages))
 }
 
-fn write_sheet(options: Options, handouts: [Handout], seed: Int) {
-  pages = if options.class is not none {
-    sheet.draw_class(handouts, seed)
-  } else {
-    sheet.draw(handouts[0].puzzle, seed)
-  }
-
-  io.save_or_print(options.sheet?.path(), add => add(pages))
+// Whether there's no sheet, or else it's been written, and a file has since been found not to be
+// the sheet's. Only then are the answers drawn.
+spec fn is_clear_of_sheet(options: Options) -> Bool {
+  (options.answers and options.sheet is none)
+    or (write_sheet returned _
+      and after write_sheet(_, _, _) returned _ { io.is_same_file returned false })
 }
