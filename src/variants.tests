@@ -1,3 +1,5 @@
+import codec
+import sha256
 import ./maker
 import ./map
 import ./puzzle { Level }
@@ -120,4 +122,29 @@ test outline_with_spare {
   "BDECA"  => "BDEC/ABCDE EADB/BEACD DBCA/DCBEA ACBE/CDEAB"
   "ABCDFE" => "ABCDF/ABCDEF CDABE/DFBACE BFDEA/BCEFAD ECFAB/CAFEDB"
   "CDABEF" => "CDABE/ABCDEF ABCFD/DCBAFE BFDEC/FADECB DAECF/EFABDC"
+}
+
+fn fingerprint_of_every_order(spots: maker.SpotCount, has_spare: Bool) -> Text {
+  made = maker.make(3, :medium, spots)
+  outlines = orders_of(spots).filter(order => not order.is_sorted()).map(answers => {
+    whole = Puzzle.of(made.village, :medium, made.spots, answers) else panic("it's fair")
+    outline(if has_spare { whole.without_last_view() } else { whole })
+  })
+
+  codec.hex(sha256.sha256(outlines.join("\n"))[..6])
+}
+
+test "whatever the answers are, each variant gets the shuffle that its printed sheets have" {
+  set_time_limit(120s)
+  (spots, has_spare, expected) = each(
+    (3, false, "3df55e1a9800"),
+    (4, false, "a97be31b873b"),
+    (5, false, "f4b8bc0bf3e9"),
+    (6, false, "536a43a97c10"),
+    (4, true, "5823548e12a7"),
+    (5, true, "670155248b2b"),
+    (6, true, "d61562427169"),
+  )
+
+  expect fingerprint_of_every_order(spots, has_spare) == expected
 }
