@@ -6,70 +6,116 @@ import ./puzzle { Puzzle, VariantNumber }
 // spare counts as the last view.
 data Shuffle { pictures: List<Size>, letters: List<Size> }
 
-// In each set, no two shuffles give one view the same picture or the same letter, and no picture is
-// paired with a letter twice. So at most one puts the answers in the letters' order, and each set
-// has one extra for that. The set for six spots has no pattern, and was found by a search.
-//
-// A change here would give new answers to sheets that are already printed.
-const shuffles: List<Shuffle> = [
-  Shuffle { pictures: [1, 2, 0], letters: [2, 0, 1] },
-  Shuffle { pictures: [2, 0, 1], letters: [1, 2, 0] },
+// No two shuffles in a set give one view the same picture or the same letter, and no picture is
+// paired with a letter twice.
+data ShuffleSet { spots: Int, has_spare: Bool, shuffles: List<Shuffle> }
 
-  Shuffle { pictures: [1, 0, 3, 2], letters: [2, 3, 0, 1] },
-  Shuffle { pictures: [2, 3, 0, 1], letters: [3, 2, 1, 0] },
-  Shuffle { pictures: [3, 2, 1, 0], letters: [1, 0, 3, 2] },
+// A change to these, or to their order, would give new answers to sheets that are already printed.
+// Those with no pattern were found by a search.
+const shuffle_sets: List<ShuffleSet> = [
+  // At most one shuffle in a set puts the answers in the letters' order, so these have one extra.
+  ShuffleSet {
+    spots: 3,
+    has_spare: false,
+    shuffles: [
+      Shuffle { pictures: [1, 2, 0], letters: [2, 0, 1] },
+      Shuffle { pictures: [2, 0, 1], letters: [1, 2, 0] },
+    ],
+  },
+  ShuffleSet {
+    spots: 4,
+    has_spare: false,
+    shuffles: [
+      Shuffle { pictures: [1, 0, 3, 2], letters: [2, 3, 0, 1] },
+      Shuffle { pictures: [2, 3, 0, 1], letters: [3, 2, 1, 0] },
+      Shuffle { pictures: [3, 2, 1, 0], letters: [1, 0, 3, 2] },
+    ],
+  },
+  ShuffleSet {
+    spots: 5,
+    has_spare: false,
+    shuffles: [
+      Shuffle { pictures: [1, 2, 3, 4, 0], letters: [2, 3, 4, 0, 1] },
+      Shuffle { pictures: [2, 3, 4, 0, 1], letters: [4, 0, 1, 2, 3] },
+      Shuffle { pictures: [3, 4, 0, 1, 2], letters: [1, 2, 3, 4, 0] },
+      Shuffle { pictures: [4, 0, 1, 2, 3], letters: [3, 4, 0, 1, 2] },
+    ],
+  },
+  ShuffleSet {
+    spots: 6,
+    has_spare: false,
+    shuffles: [
+      Shuffle { pictures: [1, 3, 4, 0, 5, 2], letters: [4, 2, 3, 5, 0, 1] },
+      Shuffle { pictures: [3, 4, 1, 5, 2, 0], letters: [1, 5, 0, 4, 3, 2] },
+      Shuffle { pictures: [4, 0, 5, 2, 1, 3], letters: [2, 3, 1, 0, 5, 4] },
+      Shuffle { pictures: [5, 2, 3, 1, 0, 4], letters: [3, 4, 5, 2, 1, 0] },
+    ],
+  },
 
-  Shuffle { pictures: [1, 2, 3, 4, 0], letters: [2, 3, 4, 0, 1] },
-  Shuffle { pictures: [2, 3, 4, 0, 1], letters: [4, 0, 1, 2, 3] },
-  Shuffle { pictures: [3, 4, 0, 1, 2], letters: [1, 2, 3, 4, 0] },
-  Shuffle { pictures: [4, 0, 1, 2, 3], letters: [3, 4, 0, 1, 2] },
-
-  Shuffle { pictures: [1, 3, 4, 0, 5, 2], letters: [4, 2, 3, 5, 0, 1] },
-  Shuffle { pictures: [3, 4, 1, 5, 2, 0], letters: [1, 5, 0, 4, 3, 2] },
-  Shuffle { pictures: [4, 0, 5, 2, 1, 3], letters: [2, 3, 1, 0, 5, 4] },
-  Shuffle { pictures: [5, 2, 3, 1, 0, 4], letters: [3, 4, 5, 2, 1, 0] },
-]
-
-// A puzzle with a spare has its own sets. Taking a picture out of the variants above would move up
-// the views after it, to numbers that they or their answers have in another variant.
-//
-// Here the spare stays last, and gets a new letter too. With four spots it can't have three, so
-// the two shuffles give it the same one. Three or four views leave no room for an extra shuffle, so
-// there are extra sets: whatever the answers are, some set never puts them in the letters' order.
-// These were found by a search, and a change would give new answers to printed sheets here too.
-const sets_with_spare: List<List<Shuffle>> = [
-  [
-    Shuffle { pictures: [1, 2, 0, 3], letters: [2, 0, 3, 1] },
-    Shuffle { pictures: [2, 0, 1, 3], letters: [3, 2, 0, 1] },
-  ],
-  [
-    Shuffle { pictures: [1, 2, 0, 3], letters: [2, 3, 1, 0] },
-    Shuffle { pictures: [2, 0, 1, 3], letters: [1, 2, 3, 0] },
-  ],
-  [
-    Shuffle { pictures: [1, 2, 0, 3], letters: [3, 0, 1, 2] },
-    Shuffle { pictures: [2, 0, 1, 3], letters: [1, 3, 0, 2] },
-  ],
-  [
-    Shuffle { pictures: [1, 0, 3, 2, 4], letters: [2, 3, 0, 4, 1] },
-    Shuffle { pictures: [2, 3, 0, 1, 4], letters: [1, 2, 4, 0, 3] },
-    Shuffle { pictures: [3, 2, 1, 0, 4], letters: [4, 0, 3, 1, 2] },
-  ],
-  [
-    Shuffle { pictures: [1, 0, 3, 2, 4], letters: [2, 4, 1, 0, 3] },
-    Shuffle { pictures: [2, 3, 0, 1, 4], letters: [1, 0, 3, 4, 2] },
-    Shuffle { pictures: [3, 2, 1, 0, 4], letters: [4, 3, 0, 2, 1] },
-  ],
-  [
-    Shuffle { pictures: [1, 0, 3, 4, 2, 5], letters: [2, 3, 0, 1, 5, 4] },
-    Shuffle { pictures: [2, 3, 4, 0, 1, 5], letters: [1, 4, 3, 5, 0, 2] },
-    Shuffle { pictures: [3, 4, 1, 2, 0, 5], letters: [5, 2, 4, 0, 1, 3] },
-  ],
-  [
-    Shuffle { pictures: [1, 0, 3, 4, 2, 5], letters: [2, 3, 0, 5, 1, 4] },
-    Shuffle { pictures: [2, 3, 4, 0, 1, 5], letters: [3, 5, 1, 4, 0, 2] },
-    Shuffle { pictures: [3, 4, 1, 2, 0, 5], letters: [1, 2, 4, 0, 5, 3] },
-  ],
+  // In these the spare stays last, or the views after it would move up to numbers that they or
+  // their answers have in another variant. It gets a new letter too, though with four spots the two
+  // shuffles give it the same one. Three or four views leave no room for an extra shuffle, so there
+  // are extra sets instead.
+  ShuffleSet {
+    spots: 4,
+    has_spare: true,
+    shuffles: [
+      Shuffle { pictures: [1, 2, 0, 3], letters: [2, 0, 3, 1] },
+      Shuffle { pictures: [2, 0, 1, 3], letters: [3, 2, 0, 1] },
+    ],
+  },
+  ShuffleSet {
+    spots: 4,
+    has_spare: true,
+    shuffles: [
+      Shuffle { pictures: [1, 2, 0, 3], letters: [2, 3, 1, 0] },
+      Shuffle { pictures: [2, 0, 1, 3], letters: [1, 2, 3, 0] },
+    ],
+  },
+  ShuffleSet {
+    spots: 4,
+    has_spare: true,
+    shuffles: [
+      Shuffle { pictures: [1, 2, 0, 3], letters: [3, 0, 1, 2] },
+      Shuffle { pictures: [2, 0, 1, 3], letters: [1, 3, 0, 2] },
+    ],
+  },
+  ShuffleSet {
+    spots: 5,
+    has_spare: true,
+    shuffles: [
+      Shuffle { pictures: [1, 0, 3, 2, 4], letters: [2, 3, 0, 4, 1] },
+      Shuffle { pictures: [2, 3, 0, 1, 4], letters: [1, 2, 4, 0, 3] },
+      Shuffle { pictures: [3, 2, 1, 0, 4], letters: [4, 0, 3, 1, 2] },
+    ],
+  },
+  ShuffleSet {
+    spots: 5,
+    has_spare: true,
+    shuffles: [
+      Shuffle { pictures: [1, 0, 3, 2, 4], letters: [2, 4, 1, 0, 3] },
+      Shuffle { pictures: [2, 3, 0, 1, 4], letters: [1, 0, 3, 4, 2] },
+      Shuffle { pictures: [3, 2, 1, 0, 4], letters: [4, 3, 0, 2, 1] },
+    ],
+  },
+  ShuffleSet {
+    spots: 6,
+    has_spare: true,
+    shuffles: [
+      Shuffle { pictures: [1, 0, 3, 4, 2, 5], letters: [2, 3, 0, 1, 5, 4] },
+      Shuffle { pictures: [2, 3, 4, 0, 1, 5], letters: [1, 4, 3, 5, 0, 2] },
+      Shuffle { pictures: [3, 4, 1, 2, 0, 5], letters: [5, 2, 4, 0, 1, 3] },
+    ],
+  },
+  ShuffleSet {
+    spots: 6,
+    has_spare: true,
+    shuffles: [
+      Shuffle { pictures: [1, 0, 3, 4, 2, 5], letters: [2, 3, 0, 5, 1, 4] },
+      Shuffle { pictures: [2, 3, 4, 0, 1, 5], letters: [3, 5, 1, 4, 0, 2] },
+      Shuffle { pictures: [3, 4, 1, 2, 0, 5], letters: [1, 2, 4, 0, 5, 3] },
+    ],
+  },
 ]
 
 // Returns every variant of a puzzle from the maker, in order. There are four, or one fewer than the
@@ -94,12 +140,7 @@ pub fn all_of(first: Puzzle) -> List<Puzzle> uses nothing {
   for shuffle in shuffles_for(first) {
     invariant every each in found { has_same_scene(first, each) }
 
-    number = VariantNumber.of(found.size + 1) else break
-    if number == first.spots.size { break }
-
-    next = shuffle.apply(first, number)
-    if next.answers.is_sorted() { continue }
-
+    next = shuffle.apply(first, VariantNumber(found.size + 1))
     if not first.spots.all(spot => next.spots.has(spot))
         or not have_same_pictures(first, next)
         or not found.all(earlier => have_nothing_alike(earlier, next)) {
@@ -112,15 +153,24 @@ pub fn all_of(first: Puzzle) -> List<Puzzle> uses nothing {
   found
 }
 
+// Returns a shuffle for each variant after the first. Any that would put the answers in the
+// letters' order is left out, and the first set that still has enough is used.
 fn shuffles_for(first: Puzzle) -> List<Shuffle> {
-  if first.spare is none {
-    return shuffles.filter(shuffle => shuffle.pictures.size == first.spots.size)
+  claim every shuffle in result { not shuffle.puts_in_order(first) }
+
+  wanted = min(4, first.spots.size - 1) - 1
+  for set in shuffle_sets {
+    if set.spots != first.spots.size or set.has_spare != (first.spare is not none) { continue }
+
+    usable = set.shuffles.filter(shuffle => not shuffle.puts_in_order(first))
+    if usable.size >= wanted { return usable[..wanted] }
   }
 
-  sets_with_spare.first_where(set => set.all(shuffle => {
-    shuffle.pictures.size == first.spots.size
-      and not shuffle.new_letters(first)[..first.answers.size].is_sorted()
-  })) else panic("with four spots or more, some set suits any answers")
+  panic("whatever the answers are, some set has enough shuffles")
+}
+
+fn Shuffle.puts_in_order(self, first: Puzzle) -> Bool {
+  @new_letters(first)[..first.answers.size].is_sorted()
 }
 
 // Returns the variant's answers, followed by its spare if there is one.
@@ -130,6 +180,7 @@ fn Shuffle.new_letters(self, first: Puzzle) -> List<Size> {
 
 fn Shuffle.apply(self, first: Puzzle, number: VariantNumber) -> Puzzle {
   claim every spot in result.spots { first.spots.has(spot) }
+  claim result.answers.is_sorted() == @puts_in_order(first)
 
   letters = @new_letters(first)
   var spots = copy first.spots
