@@ -97,7 +97,7 @@ pass:
 - No view has the middle of more than one landmark hidden. A landmark whose middle is clear may still
   be nearly out of sight. If it's between two buildings, it's only tested that the key calls it
   obscured, and that a hard sheet has none. If it's a fence that's partly behind the other fence, the
-  key may list it as visible.
+  key may still number it.
 - The road is divided into stretches. The landmarks, hidden or not, keep one order along each, and the
   next stretch has another.
 - A marking list's seed is the one that you gave, or else the step that writes that seed's sheets has

@@ -39,8 +39,14 @@ const guide: List<Text> = [
   "A pair swaps where the road crosses its dashed line. Ticks divide the road into stretches of one order, and mine is orange.",
 ]
 
-// All that's said about one view. `visible` runs from left to right.
-data Card { own: Size, camera: Camera, visible: List<Landmark>, reasons: List<Reason> }
+// All that's said about one view. Each landmark is either obscured or numbered, from left to right.
+data Card {
+  own: Size,
+  camera: Camera,
+  numbered: List<Landmark>,
+  obscured: List<Landmark>,
+  reasons: List<Reason>,
+}
 
 pub fn draw(puzzle: Puzzle, seed: Int) -> Text uses nothing {
   page(puzzle, seed, names_variant: false).xml()
@@ -89,11 +95,12 @@ fn page(puzzle: Puzzle, seed: Int, names_variant: Bool) -> Html {
 
   for view, own in puzzle.answers {
     eye = puzzle.spots[own]
+    obscured = landmarks.filter(each => sight.is_obscured(landmarks, eye, each))
     card = Card {
       own,
       camera: cameras[own],
-      visible: sight.visible_order(landmarks, eye)
-        .filter(each => not sight.is_mostly_covered(landmarks, eye, each)),
+      numbered: sight.visible_order(landmarks, eye).filter(each => not obscured.has(each)),
+      obscured,
       reasons: reason.find_all(puzzle, own),
     }
 
@@ -105,7 +112,7 @@ fn page(puzzle: Puzzle, seed: Int, names_variant: Bool) -> Html {
       ]),
       card.picture_tags(),
       card.draw_map(puzzle, stretches),
-      card.explain(landmarks),
+      card.explain(),
     ])
     parts.push(
       svg.moved(vec2(12.0, 30.0) + card_step.times(vec2(F64(view % 2), F64(view / 2))), drawn)
@@ -120,16 +127,15 @@ fn Card.is_deciding(self, landmark: Landmark) -> Bool {
   @reasons.any(reason => reason.pair.left == landmark or reason.pair.right == landmark)
 }
 
-// The visible landmarks are numbered from left to right, in the picture, on the map and in the
-// list.
+// A landmark has one number in the picture, on the map and in the list.
 fn Card.tag(self, position: Size, middle: Xy) -> Html {
-  is_dark = @is_deciding(@visible[position])
+  is_dark = @is_deciding(@numbered[position])
   paint = Paint { fill: if is_dark { svg.ink } else { svg.white }, stroke: svg.ink, width: 0.15 }
   svg.badge(middle, 1.45, "{position + 1}", paint, if is_dark { svg.white } else { svg.ink })
 }
 
 fn Card.picture_tags(self) -> Html {
-  feet = @visible.map(landmark => @camera.project(model.above(landmark.middle, 0.0)))
+  feet = @numbered.map(landmark => @camera.project(model.above(landmark.middle, 0.0)))
   xs = spread_out(feet.map(foot => foot.x), 3.2)
 
   var parts = List<Html>()
@@ -207,11 +213,11 @@ fn draw_stretches(chart: Chart, stretches: [Stretch], eye: Point) -> Html {
 fn Card.sight_lines(self, chart: Chart, letters: [Xy]) -> Html {
   tag_distance = chart.scaled(15_000.0)
   eye = chart.place(@camera.eye)
-  ways = @visible.map(landmark => (chart.place(landmark.middle) - eye).normalize_or_zero())
+  ways = @numbered.map(landmark => (chart.place(landmark.middle) - eye).normalize_or_zero())
   angles = spread_out(ways.map(way => way.x.atan2(-way.y)), 3.1 / tag_distance)
 
   var parts = List<Html>()
-  for position, landmark in @visible {
+  for position, landmark in @numbered {
     end = eye + ways[position].scale(tag_distance - 3.5)
     outward = vec2(angles[position].sin(), -angles[position].cos())
     tag = clear_of(letters, eye + outward.scale(tag_distance), outward)
@@ -242,17 +248,17 @@ fn slide(letters: [Xy], start: Xy, way: Xy) -> Xy {
   tag
 }
 
-fn Card.explain(self, landmarks: [Landmark]) -> Html {
+fn Card.explain(self) -> Html {
   font = Font { size: 2.5 }
   var parts = List<Html>(), at = vec2(picture_size.x + 2.5, 2.4)
-  for position, landmark in @visible {
+  for position, landmark in @numbered {
     parts.push(@tag(position, at + vec2(1.45, -0.85)))
     parts.push(svg.text(at + vec2(4.0, 0.0), landmark.kind.title, font))
     at.y += 3.3
   }
 
-  for hidden in landmarks.filter(landmark => not @visible.has(landmark)) {
-    parts.push(svg.text(at, "{hidden.kind.title}: obscured", Font { ..font, color: svg.faint_ink }))
+  for each in @obscured {
+    parts.push(svg.text(at, "{each.kind.title}: obscured", Font { ..font, color: svg.faint_ink }))
     at.y += 3.3
   }
 

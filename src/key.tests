@@ -127,19 +127,21 @@ fn for_each_card(sample: Sample, check: fn(Node, Puzzle, Point)) {
   }
 }
 
-test "a card lists what's visible from left to right, and the rest as obscured" (sample: Sample) {
+test "a card says which landmarks are obscured, and numbers the rest from left to right" (
+  sample: Sample,
+) {
   set_time_limit(120s)
   for_each_card(sample, (card, made, eye) => {
     landmarks = made.village.landmarks
-    hidden = landmarks.filter(each => {
+    obscured = landmarks.filter(each => {
       sight.is_hidden(landmarks, eye, each) or sight.is_mostly_covered(landmarks, eye, each)
     })
 
     expect card.words().filter(line => line.contains("obscured"))
-      == hidden.map(each => "{each.kind.title}: obscured")
+      == obscured.map(each => "{each.kind.title}: obscured")
 
     left_to_right = landmarks
-      .filter(each => not hidden.has(each))
+      .filter(each => not obscured.has(each))
       .sorted_by(each => geometry.angle_between(eye, geometry.origin, each.middle))
     expect reader.list_of(card).map(((tag, name)) => "{tag.number} {name}")
       == List.filled_by(left_to_right.size, i => "{i + 1} {left_to_right[i].kind.name}")

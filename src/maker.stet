@@ -27,7 +27,7 @@ pub fn make(seed: Int, level: Level, spot_count: SpotCount, has_spare: Bool = fa
   }
 
   // No view is a jumble of landmarks that stand behind each other.
-  claim every spot in result.spots { rules.obscured_count(result.village.landmarks, spot) <= 1 }
+  claim every spot in result.spots { rules.hidden_count(result.village.landmarks, spot) <= 1 }
 
   var rng = random.new(seed)
   loop {
@@ -44,7 +44,7 @@ pub fn make(seed: Int, level: Level, spot_count: SpotCount, has_spare: Bool = fa
 fn pick_spots(edit rng: Rng, village: Village, level: Level, count: SpotCount) -> List<Point>? {
   claim if result is some(spots) { spots.size == count }
   claim if result is some(spots) {
-    every spot in spots { rules.obscured_count(village.landmarks, spot) <= 1 }
+    every spot in spots { rules.hidden_count(village.landmarks, spot) <= 1 }
   }
 
   landmarks = village.landmarks

@@ -45,7 +45,7 @@ test "two spots with the same order are refused" {
   expect not is_accepted(triangle, level, [south_west, south_west], [1, 0])
 }
 
-test "a swap that needs a partly hidden landmark is refused" {
+test "a swap that needs a partly covered landmark is refused" {
   clipped = [triangle[0], triangle[1], at(:red_barn, -25, -30)]
   expect sight.swap_count(clipped, meters(-36, -80), south_east) == 1
   expect not sight.is_in_full_view(clipped, meters(-36, -80), clipped[0])

@@ -1,7 +1,7 @@
 import ./maker
 import ./puzzle { Level }
 
-test "each other spot is ruled out once, by landmarks that the key lists as visible" (
+test "each other spot is ruled out once, by landmarks that the key numbers" (
   seed: Int,
   level: Level,
 ) {
@@ -11,10 +11,10 @@ test "each other spot is ruled out once, by landmarks that the key lists as visi
     reasons = find_all(made, own)
     expect (reasons.flat_map(reason => reason.rules_out) + [own]).sorted() == [0, 1, 2, 3]
 
-    visible = sight.visible_order(made.village.landmarks, spot)
+    numbered = sight.visible_order(made.village.landmarks, spot)
       .filter(each => not sight.is_mostly_covered(made.village.landmarks, spot, each))
     for reason in reasons {
-      expect visible.filter(each => each == reason.pair.left or each == reason.pair.right)
+      expect numbered.filter(each => each == reason.pair.left or each == reason.pair.right)
         == [reason.pair.left, reason.pair.right]
     }
   }

@@ -42,21 +42,21 @@ pub spec fn may_block(eye: Point, front: Landmark, back: Landmark) -> Bool {
 }
 
 // Whether no sight line to any part of the landmark is blocked.
-pub spec fn is_uncovered(landmarks: [Landmark], eye: Point, landmark: Landmark) -> Bool {
+pub spec fn is_in_full_view(landmarks: [Landmark], eye: Point, landmark: Landmark) -> Bool {
   every other in landmarks {
     if may_block(eye, other, landmark) { are_apart(eye, other, landmark) }
   }
 }
 
 // Whether the sight line to the landmark's middle is blocked.
-pub spec fn is_obscured(landmarks: [Landmark], eye: Point, landmark: Landmark) -> Bool {
+pub spec fn is_hidden(landmarks: [Landmark], eye: Point, landmark: Landmark) -> Bool {
   any other in landmarks {
     may_block(eye, other, landmark) and meets(eye, toward(eye, landmark.middle), other)
   }
 }
 
-pub spec fn obscured_count(landmarks: [Landmark], eye: Point) -> Int {
-  landmarks.count(each => is_obscured(landmarks, eye, each))
+pub spec fn hidden_count(landmarks: [Landmark], eye: Point) -> Int {
+  landmarks.count(each => is_hidden(landmarks, eye, each))
 }
 
 // Whether someone who looks at `a` has `b` on their right.
@@ -72,12 +72,12 @@ pub spec fn keeps_order(landmarks: [Landmark], here: Point, there: Point) -> Boo
 }
 
 // Whether a reader who has the view from `eye` would find the same order at `spot` on the map. They
-// trust only the landmarks that are uncovered.
+// trust only the landmarks that are in full view.
 pub spec fn matches(landmarks: [Landmark], eye: Point, spot: Point) -> Bool {
   every a in landmarks {
     every b in landmarks {
-      if is_uncovered(landmarks, eye, a)
-          and is_uncovered(landmarks, eye, b)
+      if is_in_full_view(landmarks, eye, a)
+          and is_in_full_view(landmarks, eye, b)
           and sees_in_order(eye, a, b) {
         sees_in_order(spot, a, b)
       }
@@ -90,9 +90,9 @@ pub spec fn is_swapped(here: Point, there: Point, a: Landmark, b: Landmark) -> B
   sees_in_order(here, a, b) and sees_in_order(there, b, a)
 }
 
-// Whether both landmarks are uncovered, with daylight between them.
+// Whether both landmarks are in full view, with daylight between them.
 pub spec fn stand_clear(landmarks: [Landmark], eye: Point, a: Landmark, b: Landmark) -> Bool {
-  is_uncovered(landmarks, eye, a) and is_uncovered(landmarks, eye, b) and are_apart(eye, a, b)
+  is_in_full_view(landmarks, eye, a) and is_in_full_view(landmarks, eye, b) and are_apart(eye, a, b)
 }
 
 // Whether the pair is swapped, and nobody could miss it from either place.
@@ -143,8 +143,8 @@ pub spec fn is_only_swap(landmarks: [Landmark], here: Point, there: Point, i: In
 
 // Whether the two views show every landmark, and differ by one swapped pair and nothing else.
 pub spec fn differ_by_one_swap(landmarks: [Landmark], here: Point, there: Point) -> Bool {
-  (every each in landmarks { not is_obscured(landmarks, here, each) })
-    and (every each in landmarks { not is_obscured(landmarks, there, each) })
+  (every each in landmarks { not is_hidden(landmarks, here, each) })
+    and (every each in landmarks { not is_hidden(landmarks, there, each) })
     and any i in 0..landmarks.size {
       any j in 0..landmarks.size { is_only_swap(landmarks, here, there, i, j) }
     }

@@ -1,4 +1,7 @@
 // What a traveler can see from a place on the map, and what tells two places apart.
+//
+// A landmark is *hidden* if its middle is blocked, and otherwise it's *visible*. It's *obscured* if
+// it's hidden or mostly covered, and it's *in full view* if no part of it is blocked.
 part proofs/sight
 
 import ./geometry { Point, angle_between, is_left_of }
@@ -25,7 +28,7 @@ pub fn is_wholly_left_of(eye: Point, a: Landmark, b: Landmark) -> Bool {
 // Whether nothing stands in front of any part of the landmark. Heights are left out, so a tower
 // that rises behind a barn isn't in full view.
 pub fn is_in_full_view(landmarks: [Landmark], eye: Point, landmark: Landmark) -> Bool {
-  claim if result { rules.is_uncovered(landmarks, eye, landmark) }
+  claim if result { rules.is_in_full_view(landmarks, eye, landmark) }
 
   landmarks.all(other => {
     not can_hide(eye, other, landmark)
@@ -36,13 +39,18 @@ pub fn is_in_full_view(landmarks: [Landmark], eye: Point, landmark: Landmark) ->
 
 // Whether something stands on the sight line to the landmark's middle.
 pub fn is_hidden(landmarks: [Landmark], eye: Point, landmark: Landmark) -> Bool {
-  claim result == rules.is_obscured(landmarks, eye, landmark)
+  claim result == rules.is_hidden(landmarks, eye, landmark)
 
   landmarks.any(other => {
     can_hide(eye, other, landmark)
       and not other.corners.all(corner => is_left_of(eye, corner, landmark.middle))
       and not other.corners.all(corner => is_left_of(eye, landmark.middle, corner))
   })
+}
+
+// Whether too little of the landmark shows for the key to number it.
+pub fn is_obscured(landmarks: [Landmark], eye: Point, landmark: Landmark) -> Bool {
+  is_hidden(landmarks, eye, landmark) or is_mostly_covered(landmarks, eye, landmark)
 }
 
 // Whether buildings stand in front of more than two thirds of the landmark's width. Its middle may
@@ -77,12 +85,9 @@ fn span(eye: Point, ahead: Point, landmark: Landmark) -> Span {
 
 // Returns the landmarks that aren't hidden, from left to right.
 pub fn visible_order(landmarks: [Landmark], eye: Point) -> List<Landmark> {
-  claim is_permutation(
-    result,
-    landmarks.filter(each => not rules.is_obscured(landmarks, eye, each)),
-  )
+  claim is_permutation(result, landmarks.filter(each => not rules.is_hidden(landmarks, eye, each)))
 
-  claim result.size == landmarks.size - rules.obscured_count(landmarks, eye)
+  claim result.size == landmarks.size - rules.hidden_count(landmarks, eye)
 
   var visible = landmarks.filter(landmark => not is_hidden(landmarks, eye, landmark))
   visible.sort_with((a, b) => is_left_of(eye, a.middle, b.middle))

@@ -39,18 +39,19 @@ test "a landmark that's hidden from either place is no clue" {
   expect clue_kinds(blocked, north, south) == [(:red_barn, :church_tower)]
 }
 
-test "a landmark with only its edge hidden is visible, but is no clue" {
+test "a landmark with only its edge covered is visible, but is no clue" {
   clipped = [at(:church_tower, -20, 0), at(:clock_tower, 20, 0), at(:red_barn, 4, -40)]
   expect seen(clipped, south) == [:church_tower, :red_barn, :clock_tower]
   expect clue_kinds(clipped, south, north) == [(:church_tower, :red_barn)]
 }
 
-test "a landmark in a slit between two buildings is mostly covered, though it isn't hidden" {
+test "a landmark in a slit between two buildings is obscured, though it isn't hidden" {
   fence = at(:rail_fence, 0, 40)
   left = at(:clock_tower, -3, -2)
   slit = [fence, left, at(:church_tower, 3, -17)]
   expect not is_hidden(slit, south, fence) and is_mostly_covered(slit, south, fence)
   expect not is_mostly_covered(slit, north, fence)
+  expect is_obscured(slit, south, fence) and not is_obscured(slit, north, fence)
 
   // Two buildings on one side only cover it once, and you can see over a fence.
   expect not is_mostly_covered([fence, left, at(:church_tower, -3, -22)], south, fence)

@@ -64,7 +64,7 @@ fn has_same_order(landmarks: [Landmark], here: Point, there: Point) -> Bool {
 // Returns the point where the landmarks are best spread out, or none if the view there would still
 // be hard to read.
 pub fn Stretch.best_spot(self, landmarks: [Landmark]) -> Point? {
-  claim if result is some(spot) { rules.obscured_count(landmarks, spot) <= 1 }
+  claim if result is some(spot) { rules.hidden_count(landmarks, spot) <= 1 }
 
   on_map = @points.filter(point => point.is_within(spot_radius, origin))
   best = try on_map.max_by(point => narrowest_gap(landmarks, point))
