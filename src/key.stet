@@ -41,6 +41,7 @@ const guide: List<Text> = [
 
 // All that's said about one view. Each landmark is either obscured or numbered, from left to right.
 data Card {
+  view: Size,
   own: Size,
   camera: Camera,
   numbered: List<Landmark>,
@@ -65,62 +66,72 @@ pub fn draw_class(handouts: [Handout], seed: Int) -> Text uses nothing {
 }
 
 fn page(puzzle: Puzzle, seed: Int, names_variant: Bool) -> Html {
-  landmarks = puzzle.village.landmarks
   scenery = Scenery(puzzle.village, seed)
-  cameras = picture.cameras(puzzle, picture_size)
-  stretches = stretch.find_all(puzzle.village)
-
-  var title = "Key: {scenery.name}"
-  if names_variant {
-    title.add(" · {puzzle.level.name} · variant {puzzle.variant}")
+  (title, title_size) = if names_variant {
+    ("Key: {scenery.name} · {puzzle.level.name} · variant {puzzle.variant}", 5.0)
+  } else {
+    ("Key: {scenery.name}", 6.0)
   }
 
+  svg.page(title, [
+    heading(title, title_size, answer_line(puzzle)),
+    cards(puzzle, scenery),
+    sheet.footer(puzzle, seed),
+  ])
+}
+
+fn heading(title: Str, title_size: F64, answers: Str) -> Html {
+  Html.join([
+    svg.text(vec2(12.0, 14.0), title, Font { size: title_size, is_bold: true }),
+    svg.text(vec2(198.0, 14.0), answers, Font { size: 4.5, anchor: :end, is_bold: true }),
+    svg.text(vec2(12.0, 18.8), guide[0], Font { size: 2.8 }),
+    svg.text(vec2(12.0, 22.4), guide[1], Font { size: 2.8 }),
+  ])
+}
+
+// Returns a line such as "1: C · 2: A · 3: D · spare: B".
+fn answer_line(puzzle: Puzzle) -> Text {
   var answers =
     List.filled_by(puzzle.answers.size, view => "{view + 1}: {map.letter(puzzle.answers[view])}")
   if puzzle.spare is some(spare) { answers.push("spare: {map.letter(spare)}") }
+  answers.join(" · ")
+}
 
-  var parts: List<Html> = [
-    svg.text(vec2(12.0, 14.0), title, Font {
-      size: if names_variant { 5.0 } else { 6.0 },
-      is_bold: true,
-    }),
-    svg.text(vec2(198.0, 14.0), answers.join(" · "), Font {
-      size: 4.5,
-      anchor: :end,
-      is_bold: true,
-    }),
-    svg.text(vec2(12.0, 18.8), guide[0], Font { size: 2.8 }),
-    svg.text(vec2(12.0, 22.4), guide[1], Font { size: 2.8 }),
-  ]
+// Lays out a card for each view, two to a row.
+fn cards(puzzle: Puzzle, scenery: Scenery) -> Html {
+  cameras = picture.cameras(puzzle, picture_size)
+  stretches = stretch.find_all(puzzle.village)
 
+  var parts = List<Html>()
   for view, own in puzzle.answers {
-    eye = puzzle.spots[own]
-    obscured = landmarks.filter(each => sight.is_obscured(landmarks, eye, each))
-    card = Card {
-      own,
-      camera: cameras[own],
-      numbered: sight.visible_order(landmarks, eye).filter(each => not obscured.has(each)),
-      obscured,
-      reasons: reason.find_all(puzzle, own),
-    }
-
-    heading = "View {view + 1} is from {map.letter(own)}"
-    drawn = svg.group("card", [
-      svg.text(vec2(0.0, -1.4), heading, Font { size: 3.6, is_bold: true }),
-      svg.frame("view", Xy.zero(), picture_size, [
-        picture.draw(puzzle.village, scenery, card.camera, picture_size),
-      ]),
-      card.picture_tags(),
-      card.draw_map(puzzle, stretches),
-      card.explain(),
-    ])
-    parts.push(
-      svg.moved(vec2(12.0, 30.0) + card_step.times(vec2(F64(view % 2), F64(view / 2))), drawn)
-    )
+    corner = vec2(12.0, 30.0) + card_step.times(vec2(F64(view % 2), F64(view / 2)))
+    card = Card(puzzle, view, cameras[own])
+    parts.push(svg.moved(corner, card.draw(puzzle, scenery, stretches)))
   }
 
-  parts.push(sheet.footer(puzzle, seed))
-  svg.page(title, parts)
+  Html.join(parts)
+}
+
+fn Card.new(puzzle: Puzzle, view: Size, camera: Camera) -> Card {
+  landmarks = puzzle.village.landmarks
+  own = puzzle.answers[view]
+  eye = puzzle.spots[own]
+  obscured = landmarks.filter(each => sight.is_obscured(landmarks, eye, each))
+  numbered = sight.visible_order(landmarks, eye).filter(each => not obscured.has(each))
+  Card { view, own, camera, numbered, obscured, reasons: reason.find_all(puzzle, own) }
+}
+
+fn Card.draw(self, puzzle: Puzzle, scenery: Scenery, stretches: [Stretch]) -> Html {
+  answer = "View {@view + 1} is from {map.letter(@own)}"
+  svg.group("card", [
+    svg.text(vec2(0.0, -1.4), answer, Font { size: 3.6, is_bold: true }),
+    svg.frame("view", Xy.zero(), picture_size, [
+      picture.draw(puzzle.village, scenery, @camera, picture_size),
+    ]),
+    @picture_tags(),
+    @draw_map(puzzle, stretches),
+    @explain(),
+  ])
 }
 
 fn Card.is_deciding(self, landmark: Landmark) -> Bool {
