@@ -10,7 +10,7 @@ import ./map { Chart }
 import ./marking
 import ./model
 import ./picture
-import ./puzzle { Puzzle }
+import ./puzzle { Puzzle, letter_of }
 import ./reason { Reason }
 import ./scenery { Scenery }
 import ./sheet
@@ -92,8 +92,8 @@ fn heading(title: Str, title_size: F64, answers: Str) -> Html {
 // Returns a line such as "1: C · 2: A · 3: D · spare: B".
 fn answer_line(puzzle: Puzzle) -> Text {
   var answers =
-    List.filled_by(puzzle.answers.size, view => "{view + 1}: {map.letter(puzzle.answers[view])}")
-  if puzzle.spare is some(spare) { answers.push("spare: {map.letter(spare)}") }
+    List.filled_by(puzzle.answers.size, view => "{view + 1}: {letter_of(puzzle.answers[view])}")
+  if puzzle.spare is some(spare) { answers.push("spare: {letter_of(spare)}") }
   answers.join(" · ")
 }
 
@@ -122,7 +122,7 @@ fn Card.new(puzzle: Puzzle, view: Size, camera: Camera) -> Card {
 }
 
 fn Card.draw(self, puzzle: Puzzle, scenery: Scenery, stretches: [Stretch]) -> Html {
-  answer = "View {@view + 1} is from {map.letter(@own)}"
+  answer = "View {@view + 1} is from {letter_of(@own)}"
   svg.group("card", [
     svg.text(vec2(0.0, -1.4), answer, Font { size: 3.6, is_bold: true }),
     svg.frame("view", Xy.zero(), picture_size, [
@@ -275,7 +275,7 @@ fn Card.explain(self) -> Html {
 
   at.y = picture_size.y + 7.5
   for i, reason in @reasons {
-    verdict = "so it's not {either(reason.rules_out.map(spot => map.letter(spot)))}."
+    verdict = "so it's not {either(reason.rules_out.map(spot => letter_of(spot)))}."
     parts.push(svg.group("reason", [
       svg.text(at, "The {reason.pair.left.kind.title} is left", font),
       svg.text(at + vec2(0.0, 3.0), "of the {reason.pair.right.kind.title},", font),

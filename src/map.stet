@@ -5,6 +5,7 @@ import vectors { vec2 }
 import ./geometry { Point }
 import ./landmark { Landmark }
 import ./palette
+import ./puzzle { letter_of }
 import ./scenery { Tree }
 import ./svg { Font, Paint, Xy }
 import ./village { Village, road_width }
@@ -149,10 +150,8 @@ fn room_at(place: Xy, others: [Xy]) -> F64 {
   others.map(other => (other - place).length()).min_by(distance => distance) else F64.infinity()
 }
 
-pub fn letter(spot: Size) -> Text { "{Char(u8('A' + spot))}" }
-
 pub fn Chart.spot(self, point: Point, spot: Size, radius: F64, paint: Paint) -> Html {
-  svg.group("spot", [svg.badge(@place(point), radius, letter(spot), paint, svg.white)])
+  svg.group("spot", [svg.badge(@place(point), radius, letter_of(spot), paint, svg.white)])
 }
 
 pub fn Chart.north_arrow(self, middle: Xy, radius: F64) -> Html {

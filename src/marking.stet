@@ -2,7 +2,7 @@
 import markup
 import vectors { vec2 }
 import ./handout { Handout }
-import ./map
+import ./puzzle { letter_of }
 import ./svg { Font, Paint, hex }
 
 // Forty rows fill the page.
@@ -11,11 +11,23 @@ const row_height = 6.3
 
 const stripe = hex("#f0ede6")
 
+// What the list says of one pupil, whether it's printed or on a page.
+data Row { name: Text, level: Text, variant: Text, letters: List<Text> }
+
+fn Row.new(own: Handout) -> Row {
+  Row {
+    name: own.name,
+    level: own.puzzle.level.name,
+    variant: "{own.puzzle.variant}",
+    letters: own.puzzle.answers.map(spot => letter_of(spot)),
+  }
+}
+
 pub fn as_text(handouts: [Handout], seed: Int) -> Text uses nothing {
   var text = "seed {seed}\n"
   for each in handouts {
-    letters = each.puzzle.answers.map(spot => map.letter(spot)).join(" ")
-    text.add("{each.name}\t{each.puzzle.level.name}\t{each.puzzle.variant}\t{letters}\n")
+    row = Row(each)
+    text.add("{row.name}\t{row.level}\t{row.variant}\t{row.letters.join(" ")}\n")
   }
 
   text
@@ -42,10 +54,10 @@ pub fn as_page(handouts: [Handout], seed: Int) -> Html uses nothing {
       }))
     }
 
-    letters = each.puzzle.answers.map(spot => map.letter(spot))
+    row = Row(each)
     parts.push(svg.group("pupil", [
-      svg.fitted_name(vec2(14.0, y), each.name, 3.6, 60.0),
-      cells(y, ["{each.puzzle.level.name}", "{each.puzzle.variant}"] + letters, Font { size: 3.6 }),
+      svg.fitted_name(vec2(14.0, y), row.name, 3.6, 60.0),
+      cells(y, [row.level, row.variant] + row.letters, Font { size: 3.6 }),
     ]))
   }
 

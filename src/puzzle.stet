@@ -17,6 +17,8 @@ pub table Level | landmark_count: LandmarkCount | least_clues: Int {
 
 pub type VariantNumber = Int where 1 <= it <= 4
 
+pub fn letter_of(spot: Size) -> Text { "{Char(u8('A' + spot))}" }
+
 // `spots` are lettered from A. View number n is drawn from `spots[answers[n - 1]]`, and no view is
 // drawn from `spots[spare]`.
 pub type Puzzle {

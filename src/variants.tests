@@ -1,8 +1,7 @@
 import codec
 import sha256
 import ./maker
-import ./map
-import ./puzzle { Level }
+import ./puzzle { Level, letter_of }
 import ./reader
 import ./samples { Sample }
 import ./sheet
@@ -93,7 +92,7 @@ fn outline(first: Puzzle) -> Text {
   all_of(first)
     .map(one => {
       places = one.spots.filter_map(spot => first.spots.find(spot))
-      "{one.answers.map(i => map.letter(i)).join("")}/{places.map(i => map.letter(i)).join("")}"
+      "{one.answers.map(i => letter_of(i)).join("")}/{places.map(i => letter_of(i)).join("")}"
     })
     .join(" ")
 }
