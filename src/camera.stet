@@ -4,6 +4,7 @@ import vectors { vec2, vec3 }
 import ./geometry { Point }
 import ./landmark { Landmark }
 import ./model { Face, Xyz }
+import ./palette
 import ./svg { Paint, Xy }
 
 // The traveler is on top of a hay cart. From any lower, the fences would be lost on the horizon.
@@ -44,7 +45,7 @@ fn Camera.is_in_front_of(self, face: Face) -> Bool {
 
 fn Camera.draw_face(self, face: Face) -> Html {
   shadow = 0.1 * (1.0 - face.outward().dot(toward_sun))
-  paint = Paint { fill: svg.mix(face.color, svg.ink, shadow), stroke: svg.ink, width: 0.1 }
+  paint = Paint { fill: palette.mix(face.color, svg.ink, shadow), stroke: svg.ink, width: 0.1 }
   svg.polygon(face.points.map(point => @project(point)), paint)
 }
 

@@ -2,6 +2,7 @@
 import colors { Color }
 import markup
 import vectors { vec2 }
+import ./booklet
 import ./camera { Camera }
 import ./geometry { Point }
 import ./handout { Handout }
@@ -62,7 +63,7 @@ pub fn draw_class(handouts: [Handout], seed: Int) -> Text uses nothing {
   in_use.dedup()
 
   keys = in_use.map(each => page(each, seed, names_variant: true))
-  svg.booklet("Marking list and keys", [marking.as_page(handouts, seed)] + keys)
+  booklet.of("Marking list and keys", [marking.as_page(handouts, seed)] + keys)
 }
 
 fn page(puzzle: Puzzle, seed: Int, names_variant: Bool) -> Html {

@@ -121,8 +121,8 @@ fn round_side(wall: Wall, side: Int, color: Color) -> List<Face> {
 fn red_barn(walls: [Wall], color: Color) -> List<Face> {
   ridge = [walls[1].at(0.0, 7.4), walls[3].at(0.0, 7.4)]
   var built: List<Face> = [
-    walls[0].roof(3.8, ridge, svg.mix(color, dark, 0.45)),
-    walls[2].roof(3.8, ridge.reversed(), svg.mix(color, dark, 0.45)),
+    walls[0].roof(3.8, ridge, palette.mix(color, dark, 0.45)),
+    walls[2].roof(3.8, ridge.reversed(), palette.mix(color, dark, 0.45)),
   ]
 
   for i, wall in walls {

@@ -8,7 +8,7 @@ pub const road = hex("#f6e7c3")
 pub const road_edge = hex("#b39b6b")
 
 // Trees are pale, so that the landmarks stand out from them.
-pub fn leaves(tint: F64) -> Color { svg.mix(hex("#a5c796"), hex("#c4dba6"), tint) }
+pub fn leaves(tint: F64) -> Color { mix(hex("#a5c796"), hex("#c4dba6"), tint) }
 
 // This is a building's roof, or the ground inside a fence.
 pub table color_of(kind: Kind) -> Color {
@@ -20,3 +20,18 @@ pub table color_of(kind: Kind) -> Color {
   :picket_fence  => hex("#d886b4")
   :rail_fence    => hex("#b98a55")
 }
+
+// Returns the color that's `share` of the way from `from` to `to`, where `share` is from 0 to 1.
+pub fn mix(from: Color, to: Color, share: F64) -> Color {
+  colors.rgb(
+    mix_channel(from.red(), to.red(), share),
+    mix_channel(from.green(), to.green(), share),
+    mix_channel(from.blue(), to.blue(), share),
+  )
+}
+
+fn mix_channel(from: u8, to: u8, share: F64) -> u8 {
+  u8((F64(from) + (F64(to) - F64(from)) * share).round().to_int_clamped(0, 255))
+}
+
+expect mix(hex("#000000"), hex("#ff8040"), 0.5) == hex("#804020")

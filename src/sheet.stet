@@ -1,6 +1,7 @@
 // The page that the pupils get.
 import markup
 import vectors { vec2 }
+import ./booklet
 import ./camera { Camera }
 import ./geometry { Point }
 import ./handout { Handout }
@@ -38,7 +39,7 @@ pub fn draw_class(handouts: [Handout], seed: Int) -> Text uses nothing {
     pages.push(svg.page(title, [heading(), name, bodies[which]]))
   }
 
-  svg.booklet(title, pages)
+  booklet.of(title, pages)
 }
 
 fn heading() -> Html {

@@ -239,8 +239,8 @@ test "each pupil's page is their variant's sheet, with their name added" {
 }
 
 fn name_on_page(name: Str) -> Node {
-  booklet = draw_class([Handout { name, puzzle: maker.make(3, :medium, 3) }], 3)
-  reader.parse(reader.pages_of(booklet)[0]).all_named("name")[0]
+  pages = draw_class([Handout { name, puzzle: maker.make(3, :medium, 3) }], 3)
+  reader.parse(reader.pages_of(pages)[0]).all_named("name")[0]
 }
 
 test "a name is shown as typed, and can't be taken for markup" {

@@ -15,19 +15,6 @@ pub const ink = hex("#2f2a25")
 pub const faint_ink = hex("#6f675c")
 pub const white = hex("#ffffff")
 
-// Returns the color that's `share` of the way from `from` to `to`, where `share` is from 0 to 1.
-pub fn mix(from: Color, to: Color, share: F64) -> Color {
-  colors.rgb(
-    mix_channel(from.red(), to.red(), share),
-    mix_channel(from.green(), to.green(), share),
-    mix_channel(from.blue(), to.blue(), share),
-  )
-}
-
-fn mix_channel(from: u8, to: u8, share: F64) -> u8 {
-  u8((F64(from) + (F64(to) - F64(from)) * share).round().to_int_clamped(0, 255))
-}
-
 // `dash` is the length of each dash and each gap, or 0 for a solid line.
 pub data Paint { fill: Color? = none, stroke: Color? = none, width: F64 = 0.2, dash: F64 = 0.0 }
 
@@ -154,31 +141,4 @@ pub fn page(title: Str, parts: [Html]) -> Html {
     """
 }
 
-// An HTML file that prints each page on its own piece of paper. The pages are shrunk to fit both
-// A4, which is 210 mm wide, and US Letter, which is 279 mm tall. They shrink further if the printer
-// adds margins.
-pub fn booklet(title: Str, pages: [Html]) -> Text {
-  document: Html = """
-    <!doctype html>
-    <html lang="en">
-    <head>
-    <meta charset="utf-8">
-    <title>{title}</title>
-    <style>
-    @page \{ margin: 0 }
-    body \{ margin: 0 }
-    body > svg \{ display: block; width: 194mm; height: 274mm; margin: auto; break-inside: avoid }
-    body > svg + svg \{ break-before: page }
-    @media print \{ body > svg \{ max-width: 100%; max-height: 100vh } }
-    </style>
-    </head>
-    <body>
-    {pages}</body>
-    </html>
-
-    """
-  document.into_text()
-}
-
-expect mix(hex("#000000"), hex("#ff8040"), 0.5) == hex("#804020")
 expect text(Xy.zero(), "a < b", Font { size: 3.0 }).text().contains(">a &lt; b</text>")
