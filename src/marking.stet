@@ -2,6 +2,7 @@
 import markup
 import vectors { vec2 }
 import ./handout { Handout }
+import ./pupil_name
 import ./puzzle { letter_of }
 import ./svg { Font, Paint, hex }
 
@@ -56,7 +57,7 @@ pub fn as_page(handouts: [Handout], seed: Int) -> Html uses nothing {
 
     row = Row(each)
     parts.push(svg.group("pupil", [
-      svg.fitted_name(vec2(14.0, y), row.name, 3.6, 60.0),
+      pupil_name.fitted(vec2(14.0, y), row.name, 3.6, 60.0),
       cells(y, [row.level, row.variant] + row.letters, Font { size: 3.6 }),
     ]))
   }

@@ -1,6 +1,7 @@
 // Reads the class list, which has a line such as "Amira" or "Ben: easy" for each pupil.
 import unicode
 import ./invisible
+import ./pupil_name
 import ./puzzle { Level }
 
 const most_pupils = 40
@@ -51,7 +52,7 @@ fn parse_pupil(line: Str, usual_level: Level) -> Pupil {
   name = unicode.trim(before)
   if invisible.is_blank(name) { fail Fault.no_name }
   if name.char_list().any(c => is_control(c)) { fail Fault.control_character }
-  if unicode.grapheme_count(invisible.seen_part(name)) > longest_name { fail Fault.long_name }
+  if pupil_name.length(name) > longest_name { fail Fault.long_name }
 
   word = after else return Pupil { name, level: usual_level }
   Pupil { name, level: Level.from_name(invisible.trim(word)) else fail Fault.unknown_level }

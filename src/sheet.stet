@@ -8,6 +8,7 @@ import ./handout { Handout }
 import ./landmark { Landmark }
 import ./map { Chart }
 import ./picture
+import ./pupil_name
 import ./puzzle { Level, Puzzle }
 import ./scenery { Scenery }
 import ./svg { Font, Paint }
@@ -33,7 +34,7 @@ pub fn draw(puzzle: Puzzle, seed: Int) -> Text uses nothing {
 pub fn draw_class(handouts: [Handout], seed: Int) -> Text uses nothing {
   var bodies = Map<(Level, Int), Html>(), pages = List<Html>()
   for each in handouts {
-    name = svg.fitted_name(vec2(148.5, 16.0), each.name, 4.2, 49.0)
+    name = pupil_name.fitted(vec2(148.5, 16.0), each.name, 4.2, 49.0)
     which = (each.puzzle.level, each.puzzle.variant)
     if not bodies.has(which) { bodies[which] = body(each.puzzle, seed) }
     pages.push(svg.page(title, [heading(), name, bodies[which]]))

@@ -1,9 +1,7 @@
 // The few SVG elements that the pages need. Lengths are in millimeters, and y runs down the page.
 import colors { Color }
 import markup
-import unicode
 import vectors { Vec2 }
-import ./invisible { Piece }
 
 pub type Xy = Vec2<F64>
 
@@ -69,42 +67,16 @@ pub fn text(at: Xy, words: Str, font: Font) -> Html {
     """
 }
 
-// Sets someone's name with its spaces kept, and smaller than `size` if it would be wider than
-// `room`. Its width is only a guess, so the browser is told to make it just that wide, in any font.
-pub fn fitted_name(at: Xy, name: Str, size: F64, room: F64) -> Html {
-  ems = unicode.graphemes(invisible.seen_part(name)).list().sum(character => guess_width(character))
-  width = min(size * ems, room)
-  words = Html.join(invisible.pieces(name).map(piece => set_piece(piece)))
+// Sets words with their spaces kept, and has the browser make them just `width` wide, in any font.
+pub fn stretched_text(class: Str, at: Xy, words: Html, size: F64, width: F64) -> Html {
   """
-    <text class="name" x="{number(at.x)}" y="{number(at.y)}" font-size="{number(min(size, room / ems))}" textLength="{number(width)}" lengthAdjust="spacingAndGlyphs" xml:space="preserve" fill="{ink}">{words}</text>
+    <text class="{class}" x="{number(at.x)}" y="{number(at.y)}" font-size="{number(size)}" textLength="{number(width)}" lengthAdjust="spacingAndGlyphs" xml:space="preserve" fill="{ink}">{words}</text>
 
     """
 }
 
-// A browser gives room to any space or letter, even the invisible letters that are Hangul's
-// fillers. The other invisible characters need no help, and have to stay with the letters that they
-// shape.
-fn set_piece(piece: Piece) -> Html {
-  if not piece.is_seen and piece.text.char_list().any(c => c.is_space() or unicode.is_letter(c)) {
-    return "<tspan font-size=\"0\">{piece.text}</tspan>"
-  }
-
-  "{piece.text}"
-}
-
-// Returns about how wide a character is in Helvetica, as a share of the font's size.
-fn guess_width(character: Str) -> F64 {
-  if unicode.display_width(character) > 1 { return 1.0 }
-  match unicode.nfd(character).char_list()[0] {
-    'i' | 'j' | 'l' | '\'' | '’' => 0.23
-    ' ' | '.' | ',' | '-' | '(' | ')' | 'I' | 'f' | 'r' | 't' => 0.3
-    'J' | 'c' | 'k' | 's' | 'v' | 'x' | 'y' | 'z' => 0.5
-    'w' | '&' => 0.72
-    'M' | 'm' => 0.84
-    'W' | '@' | '%' => 0.95
-    other => if unicode.is_upper(other) { 0.7 } else { 0.56 }
-  }
-}
+// Part of a text that's kept, but takes no room.
+pub fn without_size(words: Str) -> Html { "<tspan font-size=\"0\">{words}</tspan>" }
 
 // A disc with a letter or a digit on it.
 pub fn badge(middle: Xy, radius: F64, label: Str, paint: Paint, color: Color) -> Html {
