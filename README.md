@@ -1,18 +1,79 @@
 # Where Was I Standing
 
-Makes viewpoint puzzles for a geography class. The sheet has a map of a village, with lettered spots
-on its road, and a shuffled view from each spot. Pupils match them by the left-to-right order of the
-towers, barns and fences. The key draws the sight lines that decide each view. Both are A4 pages in
-SVG, which a browser can print.
+This program makes puzzles that help a geography class connect a map with what a traveler sees. Each
+sheet has a map of a village, with lettered spots on its road, and a shuffled view from each spot.
+Pupils match the views to the spots by the left-to-right order of the towers, barns and fences. You
+get a key that draws the sight lines which decide each view, and a list to mark from.
+
+## Make sheets for a class
+Build the program once, in this folder.
 
     stet release -o out/standing
+
+Write a class list, with a line for each pupil in seating order. A level after a colon is optional.
+
+    cat > class.txt <<'END'
+    Amira
+    Ben
+    Chloé: hard
+    Dev
+    END
+
+Then make the sheets, the key and the marking list.
+
+    out/standing --class class.txt --seed 7 --sheet sheets.html --key key.html --answers
+
+That prints the marking list. After the seed, it gives each pupil's name, level, variant and answers,
+with tabs between them. Amira's first view is from spot E, her second is from spot F, and so on.
+
+    seed 7
+    Amira	medium	1	E F D A C B
+    Ben	medium	2	C D A B E F
+    Chloé	hard	1	A E D B C F
+    Dev	medium	1	E F D A C B
+
+Open the two files in a browser, and print them on A4 or US Letter. sheets.html has a named page for
+each pupil. key.html has the marking list, and then a key for each variant in use. A browser wouldn't
+open them under a name that ends in `.svg`, so that's refused, in upper or lower case.
+
+Pupils at one level share a village and its pictures, and take its *variants* in turn. Each variant
+letters the spots and numbers the views differently, so if Ben copies from Amira, he gets none right.
+
+The seed chooses the village. Without `--seed` you get a new one, and the foot of each page gives its
+seed, level and number of spots. To make the same pages or list again, give the same class list,
+`--seed`, `--level`, `--spots`, `--spare` and `--variants`.
+
+### The class list
+The list is UTF-8 text, with 1 to 40 pupils. A name has up to 30 characters.
+
+Pasted text often has invisible characters. They never make a pupil, and are ignored round a level. A
+name keeps them, but they take no room on the page, and its length runs from its first visible
+character to its last without them. Only those that Unicode calls default-ignorable are treated so.
+Any other that looks blank, such as the empty Braille pattern, counts as a character.
+
+## Make one sheet
+Without `--class`, the sheet and the key are each one A4 page in SVG, which a browser can print.
 
     out/standing --sheet sheet.svg --key key.svg
     out/standing --level hard --spots 4 --seed 7 --key key.svg > sheet.svg
 
-`--spots` is from 3 to 6, and is 6 by default. Without `--seed` you get a new village. The foot of
-each page gives its seed, level and number of spots, which make the same sheet and key again.
+## Options
+| Option | What it does |
+|-|-|
+| `--sheet FILE` | Saves the sheet. Without it, the sheet goes to standard output. |
+| `--key FILE` | Saves the key. |
+| `--answers` | Prints the marking list in place of the sheet, while `--sheet` and `--key` are still saved. It needs `--seed` or `--sheet`, so that the list is for sheets that you have. Without a class, its one row has `-` for a name. |
+| `--seed N` | Makes the same village again. |
+| `--level NAME` | Sets how alike the views are. In a class, it's for the pupils who have no level. |
+| `--spots N` | Sets the number of spots, from 3 to 6. It's 6 by default. |
+| `--spare` | Leaves one spot without a view. |
+| `--class FILE` | Reads a class list, and makes a page for each pupil. |
+| `--variants N` | Sets how many variants each level of a class gets. It's 2 by default. |
+| `--variant N` | Makes one variant's SVG sheet and key, without `--class`. Variant 1 is the plain sheet, and the others give their number at the foot. |
 
+For `--variants` and `--variant`, N is from 1 to 4, and less than the number of spots.
+
+### Levels
 | `--level` | Landmarks | The views |
 |-|-|-|
 | `easy` | 5 | Any two differ by three swapped pairs or more. |
@@ -21,7 +82,7 @@ each page gives its seed, level and number of spots, which make the same sheet a
 
 An easy sheet with six spots can take a few seconds to find. The rest take under a second.
 
-## A spare spot
+### A spare spot
     out/standing --spare --sheet sheet.svg --key key.svg
 
 `--spare` leaves one lettered spot without a view, so that even the last view is a real choice. It
@@ -29,47 +90,24 @@ needs four spots or more, and `--spots` counts the spare. The sheet is the plain
 view, and says that one spot has none. The key's line of answers ends with the spare's letter, as in
 `spare: D`, and the foot of both says `spare`. On a hard sheet, a view's twin may be the spare spot.
 
-It also works with all the options below. Every variant leaves out the same picture, and the marking
+It also works with all the other options. Every variant leaves out the same picture, and the marking
 list gives just the views' letters. Variants 2 to 4 have other letters and numbers than they do
 without `--spare`, so that copying still gets none right.
 
-## A whole class
-    out/standing --class class.txt --sheet sheets.html --key key.html
-    out/standing --class class.txt --seed 7 --variants 3 --answers
-
-The class list is UTF-8 text, with 1 to 40 pupils in seating order. A name has up to 30 characters.
-Pupils with no level get `--level`.
-
-    Amira: easy
-    Ben
-    Chloé: hard
-
-Pasted text often has invisible characters. They never make a pupil, and are ignored round a level. A
-name keeps them, but they take no room on the page, and its length runs from its first visible
-character to its last without them. Only those that Unicode calls default-ignorable are treated so.
-Any other that looks blank, such as the empty Braille pattern, counts as a character.
-
-The sheet is then one HTML file, with a named page for each pupil. The key is another, with the
-marking list and then a key for each variant in use. Both print on A4 or US Letter. A browser
-wouldn't open them under a name that ends in `.svg`, so that's refused, in upper or lower case.
-
-Pupils at one level share a village and its pictures, and take its *variants* in turn. Each variant
-letters the spots and numbers the views differently, so a pupil who copies from another variant of
-their level gets none right.
-
-| Option | What it does |
-|-|-|
-| `--variants N` | Sets how many variants each level of a class gets. It's 2 by default. |
-| `--variant N` | Makes one variant's SVG sheet and key, without `--class`. Variant 1 is the plain sheet, and the others give their number at the foot. |
-| `--answers` | Prints the marking list in place of the sheet: the seed, then each pupil's name, level, variant and letters, with tabs between. `--sheet` and `--key` are still saved. It needs `--seed` or `--sheet`, so that the list is for sheets that you have. |
-
-N is from 1 to 4, and less than the number of spots. To make the same pages or list again, give the
-same class list, `--seed`, `--level`, `--spots`, `--spare` and `--variants`.
-
 ## How sure it is
-**Checked on every run.** A search proposes a village and its spots, and they're checked before
-anything is drawn. It's proved that no puzzle or variant can skip that check, and that in any which
-passes:
+Every puzzle is checked before it's drawn, and it's proved that one which passes is fair. Each view
+fits just one spot, and a pupil can tell which without any landmark that's behind a building. A
+level's variants are checked in the same way, so that copying from another variant gets none right.
+
+Those proofs are about the plan of the village. That the printed pages show the plan truly, and that
+the marking list has the right names and letters, is only tested. The tests do that by solving
+finished sheets as a pupil would. Reading your class list and saving your files are only tested too.
+
+The rest of this section gives the details.
+
+### Checked on every run
+A search proposes a village and its spots, and they're checked before anything is drawn. It's proved
+that no puzzle or variant can skip that check, and that in any which passes:
 - No two landmarks are of one kind, and there's one view from each spot but the spare, which has none.
 - Every spot is on the road, and no two are in the same stretch of it.
 - Each view matches its own spot and no other, going only by the landmarks that are in full view. A
@@ -86,7 +124,7 @@ pass:
 - Never give a picture the same number or the same letter, or a view number the same answer. So a
   pupil who copies the true answers to the other variant gets none right.
 
-**Proved.**
+### Proved
 - The puzzle has the level and the number of spots that the search was asked for, and its level's
   number of landmarks. It has one spare spot if it was asked for one, and otherwise none.
 - The answers are never in alphabetical order, except in variant 1 with a spare. There they may be,
@@ -109,19 +147,20 @@ pass:
 The claims take their words for sight from src/rules.stet, which calls none of the code that it
 judges.
 
-**Where the proofs stop.** They're about the plan of the village, and not the pages. Heights don't
-count, and of two landmarks, the nearer is the one whose middle is nearer. The road is a row of points
-about 1.5 m apart, so a stretch that fits between two of them is missed. The proofs don't say that the
-search ends, or that a puzzle or variant passes its check. If one ever failed, the program would stop
-without drawing anything.
+### Where the proofs stop
+They're about the plan of the village, and not the pages. Heights don't count, and of two landmarks,
+the nearer is the one whose middle is nearer. The road is a row of points about 1.5 m apart, so a
+stretch that fits between two of them is missed. The proofs don't say that the search ends, or that
+a puzzle or variant passes its check. If one ever failed, the program would stop without drawing
+anything.
 
-**Only tested.**
+### Only tested
 - The layout: the landmarks' shapes, that the nearer middle really is in front, and that the whole
   village is ahead of you from anywhere on the road.
 - That the search finds a puzzle, that its spots are spaced out, that variant 1 letters them along
-  the road, and that a seed repeats, with the bytes that it had before there were variants or spares.
+  the road, and that a seed repeats. Some pages are pinned byte for byte.
 - That there are enough variants that pass their check. That's tried for every order of the answers,
-  with a spare and without.
+  with a spare and without, and so is that each variant keeps its letters and numbers.
 - That `--spare` takes just the last view from variant 1's page, that nothing on the sheet shows which
   spot is the spare, and that the key names it.
 - That a variant is the same whoever is listed, and however many are asked for.
@@ -139,8 +178,16 @@ without drawing anything.
 No test judges how the pages look, or the fine detail of the buildings and the scenery.
 
 ## The code
-In src/, `village` lays out the place, `sight` says what's seen from where, `stretch` divides the
-road, `maker` searches, `puzzle` checks and `reason` explains. `variants` letters and numbers a
-puzzle again, `roster` reads the class list, `invisible` says what's seen of a name, and `handout`
-deals the variants. `sheet`, `key` and `marking` lay out the pages, from the drawings in `map` and
-`picture`. `rules` has the words for the claims about sight, and src/proofs/ has their lemmas.
+The modules are in src/, with their tests beside them. The scripts in test/ try the built program.
+- `village` lays out the place, `sight` says what's seen from where, and `stretch` divides the road.
+  `maker` searches for a puzzle, `puzzle` checks it, and `reason` explains its answers.
+- `variants` letters and numbers a puzzle again, `roster` reads the class list, and `handout` deals
+  the variants. `pupil_name` measures a name and sets it on a page.
+- `sheet`, `key` and `marking` lay out the pages, from the drawings in `map` and `picture`. `svg` has
+  their elements, and `booklet` puts a class's pages in one HTML file.
+- `lesson` picks the pages for one puzzle or for a class. `run`, in `main`, says what's written, in
+  what order, and what stops it.
+- `rules` has the words for the claims about sight, and src/proofs/ has their lemmas.
+
+To check a change, run `stet prove --thorough` and then `stet test --thorough --scripts`. NOTES.md has
+the rules that a change has to keep.

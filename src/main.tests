@@ -180,6 +180,22 @@ test "the marking list has a line for each pupil" with scenarios {
   })
 }
 
+test "the example in README.md prints the marking list that it shows" with scenarios {
+  with_tool(() => {
+    options = "--seed 7 --sheet sheets.html --key key.html --answers"
+    result = run_class("Amira\nBen\nChloé: hard\nDev\n", options)
+    expect result.exit_code == 0
+    expect result.stdout == """
+      seed 7
+      Amira\tmedium\t1\tE F D A C B
+      Ben\tmedium\t2\tC D A B E F
+      Chloé\thard\t1\tA E D B C F
+      Dev\tmedium\t1\tE F D A C B
+
+      """
+  })
+}
+
 test "two pupils at one level get two variants, each with every view" with scenarios {
   with_tool(() => {
     expect run_class("Amira\nBen\n", "--seed 21 --answers") == CommandResult {
